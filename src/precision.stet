@@ -1,0 +1,49 @@
+// Fixed-point arithmetic on votes. An amount is a whole number of units, and a unit is one step of
+// the last decimal place, so sums are exact and only `share` ever rounds.
+
+// With nine places, a billion votes still fit in an Int several times over.
+pub type Places = Int where 0 <= it <= 9
+
+pub table Rounding | description: Str {
+  down             | "down"
+  up               | "up"
+  nearest          | "to the nearest, with halves going up"
+}
+
+pub data Precision { places: Places, rounding: Rounding }
+
+// Returns the number of units in one vote.
+pub fn Precision.one_vote(self) -> Int {
+  claim result >= 1
+
+  10.pow(@places)
+}
+
+// Returns `amount * part / whole`, rounded once.
+pub fn Precision.share(self, amount: Int, part: Int, whole: Int) -> Int {
+  require amount >= 0, 0 <= part <= whole, whole >= 1
+
+  claim 0 <= result <= amount
+  claim -whole < amount * part - result * whole < whole
+  claim match @rounding {
+    :down => result * whole <= amount * part
+    :up => result * whole >= amount * part
+    :nearest => -whole <= 2 * (amount * part - result * whole) < whole
+  }
+
+  rounded = match @rounding {
+    :down => amount.mul_div(part, whole, :floor)
+    :up => amount.mul_div(part, whole, :ceiling)
+    :nearest => amount.mul_div(part, whole, :half_up)
+  }
+
+  rounded else panic("a share is no larger than its amount")
+}
+
+// Writes an amount with all of its decimal places.
+pub fn Precision.format(self, amount: Int) -> Text {
+  if @places == 0 { return "{amount}" }
+  sign = if amount < 0 { "-" } else { "" }
+  units = amount.abs()
+  "{sign}{units / @one_vote()}.{(units % @one_vote()).zero_pad(@places)}"
+}
