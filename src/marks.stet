@@ -1,0 +1,62 @@
+// Works out what a voter meant from the marks on one ballot paper.
+
+// A candidate's position in the ballot file, counting from 0.
+pub type Candidate = Size
+
+// What a voter put at one rank. An overvote is two or more candidates at the same rank.
+pub type Mark = single(Candidate) | skipped | overvote
+
+// The ways that a paper can be mismarked, and how the count sheet reports each.
+pub table Flaw       | description: Str {
+  blank              | "Rejected: no candidate is marked"
+  overvote_first     | "Rejected: an overvote comes before any usable preference"
+  only_withdrawn     | "Rejected: only withdrawn candidates are marked"
+  overvote_later     | "Valid, but counted only as far as an overvote"
+  skipped_rank       | "Valid, with a skipped rank closed up"
+  repeated_candidate | "Valid, with a repeated candidate ignored"
+}
+
+// A rejected paper has an empty ranking, and one flaw that says why.
+pub data Reading { ranking: List<Candidate>, flaws: List<Flaw> }
+
+pub fn read_marks(marks: [Mark], withdrawn: Set<Candidate>) -> Reading {
+  claim every candidate in result.ranking {
+    marks.has(:single(candidate)) and not withdrawn.has(candidate)
+  }
+
+  claim every candidate in result.ranking { result.ranking.count(each => each == candidate) == 1 }
+
+  var ranking = List<Candidate>(), flaws = List<Flaw>(), has_skipped = false
+  for mark in marks {
+    match mark {
+      :overvote => {
+        flaws.push(:overvote_later)
+        break
+      }
+      :skipped => has_skipped = true
+      :single(candidate) => {
+        // Leaving the last ranks empty isn't a mistake, so a gap counts only once a mark follows
+        // it.
+        if has_skipped { flaws.push_unique(:skipped_rank) }
+        if ranking.has(candidate) {
+          flaws.push_unique(:repeated_candidate)
+        } else if not withdrawn.has(candidate) {
+          ranking.push(candidate)
+        }
+      }
+    }
+  }
+
+  if ranking.is_empty() { flaws = [reason_to_reject(marks)] }
+  Reading { ranking, flaws }
+}
+
+fn reason_to_reject(marks: [Mark]) -> Flaw {
+  if marks.has(:overvote) {
+    :overvote_first
+  } else if marks.all(mark => mark is :skipped) {
+    :blank
+  } else {
+    :only_withdrawn
+  }
+}
