@@ -1,0 +1,157 @@
+// Reads a ballot file in the BLT format, which README.md describes.
+import unicode
+import ./ballots { Ballots, Bundle, max_ballots }
+import ./election { Election, Seats }
+import ./marks { Candidate, Flaw, Mark, read_marks }
+
+// Why a file was refused. There's no line if the fault is in the file as a whole.
+pub data Problem { line: Int?, message: Text }
+
+pub fn parse(input: [u8]) -> Election {
+  text = input.utf8() else fail Problem { line: none, message: "the file isn't UTF-8 text" }
+  var reader = Reader { lines: text.lines() }
+  (candidates, seats) = reader.read_header()
+  withdrawn = reader.read_withdrawals(candidates)
+  papers = reader.read_papers(candidates, withdrawn)
+  names = reader.read_names(candidates)
+  title = reader.read_quoted("the election's title")
+  if reader.peek() is not none {
+    fail reader.problem("nothing may follow the election's title")
+  }
+
+  ballots = Ballots.of(papers.valid)
+  if ballots.total == 0 {
+    fail Problem { line: none, message: "there are no valid ballots" }
+  }
+
+  Election { title, seats, names, withdrawn, ballots, papers: papers.total, flaws: papers.flaws }
+}
+
+type Papers { valid: List<Bundle> = [], total: Int = 0, flaws: Map<Flaw, Int> = Map() }
+
+type Reader {
+  lines: List<Str>,
+  next: Size = 0,        // The index of the first line that hasn't been read.
+  line_number: Int = 0,  // The line that was looked at last, which is the one that a problem is in.
+}
+
+fn Reader.problem(self, message: Str) -> Problem { Problem { line: @line_number, message } }
+
+// Returns the next line that isn't blank or a comment, and leaves it to be read.
+fn Reader.peek(edit self) -> Text? {
+  while @lines.get(@next) is some(line) {
+    @line_number = @next + 1
+    content = without_comment(line).trim()
+    if not content.is_empty() { return content }
+    @next += 1
+  }
+
+  none
+}
+
+fn Reader.read_line(edit self, expected: Str) -> Text {
+  line = @peek() else fail Problem { line: none, message: "the file ends before {expected}" }
+  @next += 1
+  line
+}
+
+fn without_comment(line: Str) -> Str {
+  var is_quoted = false
+  for at, byte in line.bytes {
+    if byte == '"' { is_quoted = not is_quoted }
+    if byte == '#' and not is_quoted { return line[..at] }
+  }
+
+  line
+}
+
+fn Reader.read_header(edit self) -> (Size, Seats) {
+  line = @read_line("the numbers of candidates and seats")
+  [some(candidates), some(seats)] = line.words().map(word => positive_number(word))
+    else fail @problem("expected the numbers of candidates and seats, each at least 1, as in 5 2")
+
+  (candidates, seats)
+}
+
+fn positive_number(word: Str) -> Size? {
+  number = try word.parse_digits(10)
+  if number >= 1 { Size.of(number) } else { none }
+}
+
+fn Reader.candidate(self, word: Str, candidates: Size) -> Candidate {
+  if positive_number(word) is some(number) and number <= candidates { return number - 1 }
+  fail @problem("expected a candidate's number from 1 to {candidates}, but found \"{word}\"")
+}
+
+fn Reader.read_withdrawals(edit self, candidates: Size) -> Set<Candidate> {
+  var withdrawn = Set<Candidate>()
+  while @peek() is some(line) and line.starts_with("-") {
+    for word in line.words() {
+      number = word.strip_prefix("-")
+        else fail @problem("expected only withdrawn candidates on this line, as in -2 -5")
+      withdrawn.add(@candidate(number, candidates))
+    }
+
+    @next += 1
+  }
+
+  withdrawn
+}
+
+fn Reader.read_papers(edit self, candidates: Size, withdrawn: Set<Candidate>) -> Papers {
+  var papers = Papers {}
+  loop {
+    line = @read_line("the line with only 0 that ends the ballots")
+    if line == "0" { return papers }
+    words = line.words().list()
+    size = positive_number(words[0])
+      else fail @problem("expected a whole number of ballots, or only 0 to end the ballots")
+    if words.last() != "0" { fail @problem("a line of ballots has to end with 0") }
+    if size > max_ballots - papers.total {
+      fail @problem("there are more than {max_ballots.with_commas()} ballots")
+    }
+
+    marks = words[1..words.size - 1].map(word => @mark(word, candidates))
+    reading = read_marks(marks, withdrawn)
+    papers.total += size
+    for flaw in reading.flaws { papers.flaws.get_or_insert(flaw, 0) += size }
+    if not reading.ranking.is_empty() {
+      papers.valid.push(Bundle { ranking: reading.ranking, size })
+    }
+  }
+}
+
+fn Reader.mark(self, word: Str, candidates: Size) -> Mark {
+  if word == "-" { return :skipped }
+  if not word.has('=') { return :single(@candidate(word, candidates)) }
+  marked = word.split('=').map(part => @candidate(part, candidates))
+  if marked.all(candidate => candidate == marked[0]) { :single(marked[0]) } else { :overvote }
+}
+
+fn Reader.read_names(edit self, candidates: Size) -> List<Text> {
+  var names = List<Text>(), keys = Set<Text>()
+  for number in 1..=candidates {
+    name = @read_quoted("the name of candidate {number}")
+    key = unicode.name_key(name)
+    if keys.has(key) { fail @problem("another candidate is also called \"{name}\"") }
+    keys.add(key)
+    names.push(name)
+  }
+
+  names
+}
+
+fn Reader.read_quoted(edit self, expected: Str) -> Text {
+  line = @read_line(expected)
+  quoted = line.strip_prefix("\"")?.strip_suffix("\"")
+    else fail @problem("expected {expected}, in double quotes")
+  text = unicode.trim(quoted)
+  if text.is_empty() { fail @problem("{expected} is blank") }
+
+  // Such a character could make the count sheet show something that it doesn't say.
+  if text.char_list().any(char => char.is_unsafe_to_print()) {
+    fail @problem("{expected} has a control character")
+  }
+
+  text
+}

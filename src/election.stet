@@ -1,0 +1,15 @@
+import ./ballots { Ballots }
+import ./marks { Candidate, Flaw }
+
+pub type Seats = Size where it >= 1
+
+// All that a ballot file says.
+pub data Election {
+  title: Text,
+  seats: Seats,
+  names: List<Text>,
+  withdrawn: Set<Candidate>,
+  ballots: Ballots,       // The valid ones.
+  papers: Int,            // How many were cast, whether valid or not.
+  flaws: Map<Flaw, Int>,  // How many papers have each flaw.
+}
