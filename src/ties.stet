@@ -1,0 +1,117 @@
+// Picks the candidate with the fewest or the most votes, and records how any tie was broken.
+import ./marks { Candidate }
+import ./round { Round }
+
+pub table TieRule | description: Str {
+  backward        | "by earlier rounds, the latest first, and then by lot"
+  forward         | "by earlier rounds, the earliest first, and then by lot"
+  lot             | "by lot"
+}
+
+// The lot lists every candidate who's standing, from the most favored to the least.
+pub data TieBreaker { rule: TieRule, lot: List<Candidate>? }
+
+pub type Extreme = fewest | most
+
+pub data Choice { candidate: Candidate, tie: Tie? = none }
+
+// The comparisons were made in order. If they left more than one candidate, the lot decided.
+pub data Tie { tied: List<Candidate>, comparisons: List<Comparison> }
+
+// An earlier round that told some of the tied candidates apart, and those who were still tied.
+pub data Comparison { round: Size, left: List<Candidate> }
+
+// Only a lot can break this tie, and none was given.
+pub data NeedsLot { extreme: Extreme, tie: Tie }
+
+// Returns the candidates whom the earlier rounds couldn't tell apart.
+pub fn Tie.left(self) -> [Candidate] {
+  if @comparisons.last() is some(last) { last.left } else { @tied }
+}
+
+pub spec fn is_at_least_as(extreme: Extreme, votes: Int, rival_votes: Int) -> Bool {
+  match extreme {
+    :fewest => votes <= rival_votes
+    :most => votes >= rival_votes
+  }
+}
+
+// Returns all of the candidates who share the fewest or the most votes.
+pub fn with_extreme(among: [Candidate], extreme: Extreme, votes: [Int]) -> List<Candidate> {
+  require not among.is_empty()
+
+  claim not result.is_empty()
+  claim every candidate in result { among.has(candidate) }
+  claim every candidate in result {
+    every rival in among { is_at_least_as(extreme, votes[candidate], votes[rival]) }
+  }
+
+  found = match extreme {
+    :fewest => among.min_by(candidate => votes[candidate])
+    :most => among.max_by(candidate => votes[candidate])
+  }
+
+  best = found else panic("there's at least one candidate")
+  among.filter(candidate => votes[candidate] == votes[best])
+}
+
+// The last of the rounds is the current one.
+pub fn TieBreaker.choose(self, among: [Candidate], extreme: Extreme, rounds: [Round]) -> Choice {
+  require not among.is_empty(), not rounds.is_empty()
+
+  claim if @lot is not none { succeeds }
+  claim if succeeds { among.has(result.candidate) }
+  claim if succeeds {
+    votes = rounds[rounds.size - 1].tally.votes
+    every rival in among {
+      is_at_least_as(extreme, votes[result.candidate], votes[rival])
+    }
+  }
+
+  current = rounds.size - 1
+  tied = with_extreme(among, extreme, rounds[current].tally.votes)
+  if tied is [only] { return Choice { candidate: only } }
+
+  tie = compare_earlier_rounds(tied, extreme, @rule, rounds[..current])
+  if tie.left() is [only] { return Choice { candidate: only, tie } }
+
+  lot = @lot else fail NeedsLot { extreme, tie }
+  Choice { candidate: draw(tie.left(), extreme, lot), tie }
+}
+
+fn compare_earlier_rounds(
+  tied: [Candidate],
+  extreme: Extreme,
+  rule: TieRule,
+  earlier: [Round],
+) -> Tie {
+  require not tied.is_empty()
+
+  claim every candidate in result.left() { tied.has(candidate) }
+
+  var tie = Tie { tied, comparisons: [] }
+  for step in 0..earlier.size {
+    round = match rule {
+      :backward => earlier.size - 1 - step
+      :forward => step
+      :lot => break
+    }
+
+    left = with_extreme(tie.left(), extreme, earlier[round].tally.votes)
+    if left.size < tie.left().size { tie.comparisons.push(Comparison { round, left }) }
+  }
+
+  tie
+}
+
+// The lot treats its favorite as having the most votes.
+fn draw(tied: [Candidate], extreme: Extreme, lot: [Candidate]) -> Candidate {
+  claim tied.has(result)
+
+  drawn = match extreme {
+    :fewest => lot.last_where(candidate => tied.has(candidate))
+    :most => lot.first_where(candidate => tied.has(candidate))
+  }
+
+  drawn else panic("the lot lists every candidate who's standing")
+}
