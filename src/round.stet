@@ -1,3 +1,5 @@
+import ./marks { Candidate }
+
 // Where every vote is at the end of a round, in the units of the count's precision.
 pub data Tally {
   votes: List<Int>,    // What each candidate holds.
@@ -5,4 +7,11 @@ pub data Tally {
   lost: Int = 0,       // Fractions lost to rounding. It's negative if rounding has added votes.
 }
 
-pub data Round { tally: Tally }
+pub spec fn Tally.accounts_for(self, total: Int) -> Bool {
+  @votes.sum() + @exhausted + @lost == total
+}
+
+pub data Round { tally: Tally, quota: Int = 0, transfer: Transfer = :first_preferences }
+
+// How the votes came to be where a round has them.
+pub type Transfer = first_preferences | elimination(Candidate)

@@ -1,0 +1,144 @@
+// The record of a count, and the decisions that are the same under every method: who's elected,
+// who's eliminated and when it's over. A method only moves the votes, and adds a round each time.
+import ./marks { Candidate }
+import ./round { Round }
+import ./ties { Choice, TieBreaker, with_extreme }
+
+pub type Status = continuing | elected | eliminated | withdrawn
+pub type Action = elect_with_quota | elect_to_last_seats | eliminate
+
+// The round is the one whose figures led to the decision.
+pub data Decision { round: Size, action: Action, choice: Choice }
+
+pub type Count {
+  pub readonly total: Int,  // The valid ballots, in units.
+  pub readonly seats: Int,  // How many seats there are candidates for.
+  pub readonly statuses: List<Status>,
+  pub readonly rounds: List<Round> = [],
+  pub readonly decisions: List<Decision> = [],
+  pub readonly breaker: TieBreaker,
+}
+  claim every round in @rounds { round.tally.accounts_for(@total) }
+  // There are never too many winners, and always enough candidates left to fill the seats.
+  claim how_many(@statuses, :elected) <= @seats
+  claim how_many(@statuses, :elected) + how_many(@statuses, :continuing) >= @seats
+
+pub fn how_many(statuses: [Status], wanted: Status) -> Int {
+  statuses.count(status => status == wanted)
+}
+
+pub fn Count.new(
+  total: Int,
+  seats: Size,
+  take statuses: List<Status>,
+  breaker: TieBreaker,
+) -> Count {
+  require not statuses.has(:elected)
+
+  Count { total, seats: min(seats, how_many(statuses, :continuing)), statuses, breaker }
+}
+
+pub fn Count.vacancies(self) -> Int { @seats - how_many(@statuses, :elected) }
+
+pub fn Count.continuing(self) -> List<Candidate> {
+  claim result.size == how_many(@statuses, :continuing)
+  claim every candidate in result {
+    candidate < @statuses.size and @statuses[candidate] == :continuing
+  }
+
+  claim every candidate in 0..@statuses.size {
+    if @statuses[candidate] == :continuing { result.has(candidate) }
+  }
+
+  var found = List<Candidate>()
+  for candidate, status in @statuses {
+    if status == :continuing { found.push(candidate) }
+  }
+
+  found
+}
+
+pub fn Count.latest(self) -> read Round {
+  require not @rounds.is_empty()
+
+  @rounds[@rounds.size - 1]
+}
+
+// Records a round, and elects everyone whom its figures elect.
+pub fn Count.add_round(edit self, take round: Round) {
+  proved require round.tally.accounts_for(@total)
+
+  claim if succeeds { @vacancies() == 0 or @can_eliminate() }
+
+  @rounds.push(round)
+  @elect_with_quota()
+  if how_many(@statuses, :continuing) == @vacancies() { @elect_to_last_seats() }
+}
+
+// There are more candidates than seats for them, and none of them has reached the quota.
+pub spec fn Count.can_eliminate(self) -> Bool {
+  how_many(@statuses, :continuing) > @vacancies() and @nobody_has_quota()
+}
+
+spec fn Count.nobody_has_quota(self) -> Bool {
+  round = @rounds.last() else return false
+  every candidate in 0..@statuses.size {
+    if @statuses[candidate] == :continuing {
+      (round.tally.votes.get(candidate) else 0) < round.quota
+    }
+  }
+}
+
+// Elects the highest first. Rounding can lift more candidates to the quota than there are seats,
+// and only then does a tie between winners have to be broken.
+fn Count.elect_with_quota(edit self) {
+  require not @rounds.is_empty()
+
+  claim if succeeds { @vacancies() == 0 or @nobody_has_quota() }
+
+  while @vacancies() > 0 {
+    leaders = with_extreme(@continuing(), :most, @latest().tally.votes)
+    if @latest().tally.votes[leaders[0]] < @latest().quota { return }
+    choice = if leaders.size <= @vacancies() {
+      Choice { candidate: leaders[0] }
+    } else {
+      @breaker.choose(leaders, :most, @rounds)
+    }
+
+    @statuses[choice.candidate] = :elected
+    @record(:elect_with_quota, choice)
+  }
+}
+
+fn Count.elect_to_last_seats(edit self) {
+  claim @vacancies() == 0
+
+  while @vacancies() > 0 {
+    leaders = with_extreme(@continuing(), :most, @latest().tally.votes)
+    @statuses[leaders[0]] = :elected
+    @record(:elect_to_last_seats, Choice { candidate: leaders[0] })
+  }
+}
+
+pub fn Count.eliminate_lowest(edit self) -> Candidate {
+  proved require @can_eliminate()
+
+  claim if succeeds {
+    votes = @latest().tally.votes
+    (old @statuses)[result] == :continuing
+      and @statuses[result] == :eliminated
+      and votes[result] < @latest().quota
+      and every rival in 0..@statuses.size {
+        if @statuses[rival] == :continuing { votes[result] <= votes[rival] }
+      }
+  }
+
+  choice = @breaker.choose(@continuing(), :fewest, @rounds)
+  @statuses[choice.candidate] = :eliminated
+  @record(:eliminate, choice)
+  choice.candidate
+}
+
+fn Count.record(edit self, action: Action, choice: Choice) {
+  @decisions.push(Decision { round: @rounds.size - 1, action, choice })
+}

@@ -1,0 +1,46 @@
+import ./round { Tally }
+import ./ties { NeedsLot, Tie }
+
+// Makes a count of 100 votes with a quota of 30, and adds its first round.
+fn count_of(seats: Size, votes: List<Int>, lot: List<Candidate>? = none) -> Count {
+  statuses = votes.map(_ => Status.continuing)
+  var count = Count.new(100, seats, statuses, TieBreaker { rule: :backward, lot })
+  count.add_round(Round { tally: Tally { votes, lost: 100 - votes.sum() }, quota: 30 })
+  count
+}
+
+fn Count.outline(self) -> List<(Action, Candidate)> {
+  @decisions.map(decision => (decision.action, decision.choice.candidate))
+}
+
+test "those who reach the quota are elected, the highest first" {
+  count = count_of(3, [30, 29, 40, 1])
+  expect count.outline() == [(:elect_with_quota, 2), (:elect_with_quota, 0)]
+  expect count.vacancies() == 1
+  expect count.continuing() == [1, 3]
+}
+
+test "winners who are level need no lot while there's a seat for each" {
+  expect count_of(2, [40, 40, 20]).statuses == [:elected, :elected, :continuing]
+}
+
+test "if rounding gives too many a quota, the seats go to the highest" {
+  expect count_of(2, [34, 36, 35]).statuses == [:continuing, :elected, :elected]
+  expect count_of(2, [35, 35, 36]) fails NeedsLot { .. }
+  count = count_of(2, [35, 35, 36], lot: [1, 0, 2])
+  expect count.statuses == [:continuing, :elected, :elected]
+  expect count.decisions[1].choice.tie == Tie { tied: [0, 1], comparisons: [] }
+}
+
+test "the last candidates take the last seats without a quota" {
+  count = count_of(each(3, 7), [10, 70, 20])
+  expect count.outline()
+    == [(:elect_with_quota, 1), (:elect_to_last_seats, 2), (:elect_to_last_seats, 0)]
+  expect count.vacancies() == 0
+}
+
+test "the lowest continuing candidate is eliminated" {
+  var count = count_of(2, [28, 45, 27])
+  expect count.eliminate_lowest() == 2
+  expect count.statuses == [:continuing, :elected, :eliminated]
+}
