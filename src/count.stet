@@ -5,14 +5,15 @@ import ./round { Round }
 import ./ties { Choice, TieBreaker, with_extreme }
 
 pub type Status = continuing | elected | eliminated | withdrawn
-pub type Action = elect_with_quota | elect_to_last_seats | eliminate
+pub type Action = elect_with_quota | elect_to_last_seats | pass_surplus | eliminate
 
 // The round is the one whose figures led to the decision.
 pub data Decision { round: Size, action: Action, choice: Choice }
 
 pub type Count {
   pub readonly total: Int,  // The valid ballots, in units.
-  pub readonly seats: Int,  // How many seats there are candidates for.
+  pub readonly seats: Size,
+  pub readonly seats_to_fill: Int,  // Fewer than the seats only if too few candidates stand.
   pub readonly statuses: List<Status>,
   pub readonly rounds: List<Round> = [],
   pub readonly decisions: List<Decision> = [],
@@ -20,8 +21,8 @@ pub type Count {
 }
   claim every round in @rounds { round.tally.accounts_for(@total) }
   // There are never too many winners, and always enough candidates left to fill the seats.
-  claim how_many(@statuses, :elected) <= @seats
-  claim how_many(@statuses, :elected) + how_many(@statuses, :continuing) >= @seats
+  claim how_many(@statuses, :elected) <= @seats_to_fill
+  claim how_many(@statuses, :elected) + how_many(@statuses, :continuing) >= @seats_to_fill
 
 pub fn how_many(statuses: [Status], wanted: Status) -> Int {
   statuses.count(status => status == wanted)
@@ -35,24 +36,25 @@ pub fn Count.new(
 ) -> Count {
   require not statuses.has(:elected)
 
-  Count { total, seats: min(seats, how_many(statuses, :continuing)), statuses, breaker }
+  seats_to_fill = min(seats, how_many(statuses, :continuing))
+  Count { total, seats, seats_to_fill, statuses, breaker }
 }
 
-pub fn Count.vacancies(self) -> Int { @seats - how_many(@statuses, :elected) }
+pub fn Count.vacancies(self) -> Int { @seats_to_fill - how_many(@statuses, :elected) }
 
-pub fn Count.continuing(self) -> List<Candidate> {
-  claim result.size == how_many(@statuses, :continuing)
+pub fn Count.with_status(self, wanted: Status) -> List<Candidate> {
+  claim result.size == how_many(@statuses, wanted)
   claim every candidate in result {
-    candidate < @statuses.size and @statuses[candidate] == :continuing
+    candidate < @statuses.size and @statuses[candidate] == wanted
   }
 
   claim every candidate in 0..@statuses.size {
-    if @statuses[candidate] == :continuing { result.has(candidate) }
+    if @statuses[candidate] == wanted { result.has(candidate) }
   }
 
   var found = List<Candidate>()
   for candidate, status in @statuses {
-    if status == :continuing { found.push(candidate) }
+    if status == wanted { found.push(candidate) }
   }
 
   found
@@ -97,7 +99,7 @@ fn Count.elect_with_quota(edit self) {
   claim if succeeds { @vacancies() == 0 or @nobody_has_quota() }
 
   while @vacancies() > 0 {
-    leaders = with_extreme(@continuing(), :most, @latest().tally.votes)
+    leaders = with_extreme(@with_status(:continuing), :most, @latest().tally.votes)
     if @latest().tally.votes[leaders[0]] < @latest().quota { return }
     choice = if leaders.size <= @vacancies() {
       Choice { candidate: leaders[0] }
@@ -114,10 +116,17 @@ fn Count.elect_to_last_seats(edit self) {
   claim @vacancies() == 0
 
   while @vacancies() > 0 {
-    leaders = with_extreme(@continuing(), :most, @latest().tally.votes)
+    leaders = with_extreme(@with_status(:continuing), :most, @latest().tally.votes)
     @statuses[leaders[0]] = :elected
     @record(:elect_to_last_seats, Choice { candidate: leaders[0] })
   }
+}
+
+// Picks which of these winners has their surplus passed on next.
+pub fn Count.choose_largest_surplus(edit self, winners: [Candidate]) -> Candidate {
+  choice = @breaker.choose(winners, :most, @rounds)
+  @record(:pass_surplus, choice)
+  choice.candidate
 }
 
 pub fn Count.eliminate_lowest(edit self) -> Candidate {
@@ -133,7 +142,7 @@ pub fn Count.eliminate_lowest(edit self) -> Candidate {
       }
   }
 
-  choice = @breaker.choose(@continuing(), :fewest, @rounds)
+  choice = @breaker.choose(@with_status(:continuing), :fewest, @rounds)
   @statuses[choice.candidate] = :eliminated
   @record(:eliminate, choice)
   choice.candidate

@@ -17,7 +17,7 @@ test "those who reach the quota are elected, the highest first" {
   count = count_of(3, [30, 29, 40, 1])
   expect count.outline() == [(:elect_with_quota, 2), (:elect_with_quota, 0)]
   expect count.vacancies() == 1
-  expect count.continuing() == [1, 3]
+  expect count.with_status(:continuing) == [1, 3]
 }
 
 test "winners who are level need no lot while there's a seat for each" {
