@@ -11,6 +11,7 @@ pub fn run(edit count: Count, ballots: Ballots, precision: Precision) {
   proved require count.total == ballots.total * precision.one_vote()
 
   claim if succeeds { count.vacancies() == 0 }
+  claim if count.breaker.lot is not none { succeeds }
 
   quota = (ballots.total / (count.seats + 1) + 1) * precision.one_vote()
   var piles = Piles.new(ballots, count.statuses, precision.one_vote())

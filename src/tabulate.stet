@@ -1,0 +1,49 @@
+// Counts an election under the rules that the officials chose.
+import ./count { Count, Status, how_many }
+import ./election { Election }
+import ./gregory
+import ./precision { Precision }
+import ./ties { NeedsLot, TieBreaker }
+
+pub table Method | description: Str             | usual_precision: Precision {
+  gregory        | "weighted inclusive Gregory" | Precision { places: 5, rounding: :down }
+}
+
+pub data Rules { method: Method, precision: Precision, breaker: TieBreaker }
+
+// A count that needs a lot has stopped at that tie, and holds the rounds up to it.
+pub data Outcome { count: Count, needs_lot: NeedsLot? }
+
+pub fn tabulate(election: Election, rules: Rules) -> Outcome {
+  claim every round in result.count.rounds {
+    round.tally.accounts_for(election.ballots.total * rules.precision.one_vote())
+  }
+
+  claim if result.needs_lot is none {
+    how_many(result.count.statuses, :elected) == min(election.seats, standing(election))
+  }
+
+  claim if rules.breaker.lot is not none { result.needs_lot is none }
+
+  total = election.ballots.total * rules.precision.one_vote()
+  var count = Count.new(total, election.seats, first_statuses(election), rules.breaker)
+  match rules.method {
+    :gregory => gregory.run(edit count, election.ballots, rules.precision)
+  } catch needs_lot {
+    return Outcome { count, needs_lot }
+  }
+
+  Outcome { count, needs_lot: none }
+}
+
+spec fn standing(election: Election) -> Int {
+  range_list(0, election.names.size).count(candidate => not election.withdrawn.has(candidate))
+}
+
+pub fn first_statuses(election: Election) -> List<Status> {
+  claim how_many(result, :continuing) == standing(election)
+
+  List.filled_by(election.names.size, candidate => {
+    if election.withdrawn.has(candidate) { Status.withdrawn } else { Status.continuing }
+  })
+}
