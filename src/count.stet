@@ -5,7 +5,14 @@ import ./round { Round }
 import ./ties { Choice, TieBreaker, with_extreme }
 
 pub type Status = continuing | elected | eliminated | withdrawn
-pub type Action = elect_with_quota | elect_to_last_seats | pass_surplus | eliminate
+
+// What can be decided about a candidate, the status that it gives them, and how the sheet says it.
+pub table Action      | status: Status? | description: Str {
+  elect_with_quota    | :elected        | "has reached the quota, and is elected"
+  elect_to_last_seats | :elected        | "is elected, since there's a seat for everyone who's left"
+  pass_surplus        | none            | "has the largest surplus, which moves on next"
+  eliminate           | :eliminated     | "has the fewest votes, and is eliminated"
+}
 
 // The round is the one whose figures led to the decision.
 pub data Decision { round: Size, action: Action, choice: Choice }

@@ -1,0 +1,175 @@
+// Writes the count sheet.
+import unicode
+import ./count { Count, Decision, Status }
+import ./election { Election }
+import ./marks { Candidate, Flaw }
+import ./round { Surplus, Tally }
+import ./tabulate { Outcome, Rules, first_statuses }
+import ./ties { Extreme, Tie }
+
+pub fn write(election: Election, rules: Rules, outcome: Outcome) -> Text {
+  sheet = Sheet { election, rules, count: outcome.count }
+  var blocks: List<Text> = ["{election.title}\n", sheet.rules_table(), sheet.papers_table()]
+  var statuses = first_statuses(election)
+  for round in 0..outcome.count.rounds.size {
+    decisions = outcome.count.decisions.filter(decision => decision.round == round)
+    for decision in decisions {
+      if decision.action.status is some(status) { statuses[decision.choice.candidate] = status }
+    }
+
+    blocks.push(sheet.round_heading(round))
+    blocks.push(indented(sheet.round_table(round, statuses)))
+    if not decisions.is_empty() {
+      blocks.push(indented(decisions.map(decision => sheet.decision(decision)).join("")))
+    }
+  }
+
+  if outcome.needs_lot is some(needs_lot) {
+    tie = sheet.tie(needs_lot.tie, needs_lot.extreme, outcome.count.rounds.size - 1)
+    blocks.push(indented(tie))
+    blocks.push("NO RESULT: only a lot can separate {sheet.names(needs_lot.tie.left())}.\n")
+  } else {
+    blocks.push(sheet.result())
+  }
+
+  blocks.join("\n")
+}
+
+type Sheet { election: read Election, rules: read Rules, count: read Count }
+
+fn indented(text: Str) -> Text { text.lines().map(line => "  {line}\n").join("") }
+
+// Joins items as a sentence does, as in "Ada, Bo and Cy".
+fn listed(items: [Text]) -> Text {
+  if items.size <= 1 { return items.join("") }
+  "{items[..items.size - 1].join(", ")} and {items[items.size - 1]}"
+}
+
+fn Sheet.name(self, candidate: Candidate) -> Text { @election.names[candidate] }
+
+fn Sheet.names(self, candidates: [Candidate]) -> Text {
+  listed(candidates.map(each => @name(each)))
+}
+
+fn Sheet.amount(self, units: Int) -> Text { @rules.precision.format(units) }
+
+fn Sheet.rules_table(self) -> Text {
+  precision = @rules.precision
+  var rows: List<List<Text>> = [
+    ["Method", @rules.method.description],
+    ["Seats", "{@election.seats}"],
+    ["Decimal places", "{precision.places}"],
+    ["Rounding", precision.rounding.description],
+    ["Ties", @rules.breaker.rule.description],
+  ]
+
+  if @rules.breaker.lot is some(lot) { rows.push(["Lot, most favored first", @names(lot)]) }
+  if not @election.withdrawn.is_empty() {
+    rows.push(["Withdrawn", @names(@count.with_status(:withdrawn))])
+  }
+
+  unicode.format_table(rows, [])
+}
+
+fn Sheet.papers_table(self) -> Text {
+  var rows: List<List<Text>> = [
+    ["Ballots cast", "{@election.papers}"],
+    ["Valid ballots", "{@election.ballots.total}"],
+  ]
+
+  for flaw in Flaw.all {
+    if @election.flaws.get(flaw) is some(papers) { rows.push([flaw.description, "{papers}"]) }
+  }
+
+  unicode.format_table(rows, [:left, :right])
+}
+
+fn Sheet.round_heading(self, round: Size) -> Text {
+  (title, details) = match @count.rounds[round].transfer {
+    :first_preferences => ("first preferences", "")
+    :elimination(loser) => ("the ballots of {@name(loser)} move on", "")
+    :surplus(surplus) => ("the surplus of {@name(surplus.winner)} moves on", @surplus(surplus))
+  }
+
+  quota = "Quota: {@amount(@count.rounds[round].quota)}\n"
+  "Round {round + 1}: {title}\n{indented(details + quota)}"
+}
+
+fn Sheet.surplus(self, surplus: Surplus) -> Text {
+  var text = "Surplus: {@amount(surplus.amount)} of {@amount(surplus.held)} votes\n"
+  for each in surplus.revaluations {
+    ballots = each.ballots.with_noun("ballot")
+    text += "Value of {ballots}: {@amount(each.before)} each, now {@amount(each.after)}\n"
+  }
+
+  text
+}
+
+fn total_of(tally: Tally) -> Int { tally.votes.sum() + tally.exhausted + tally.lost }
+
+fn Sheet.round_table(self, round: Size, statuses: [Status]) -> Text {
+  now = @count.rounds[round].tally
+  before = @count.rounds[max(round - 1, 0)].tally  // The first round shows no changes.
+  var rows: List<List<Text>> = [["Candidate", "Change", "Votes"]]
+  for candidate, status in statuses {
+    if status == :withdrawn { continue }
+    var row = @row(@name(candidate), before.votes[candidate], now.votes[candidate])
+    if status != :continuing { row.push(status.name) }
+    rows.push(row)
+  }
+
+  rows.push(@row("(no preference left)", before.exhausted, now.exhausted))
+  rows.push(@row("(lost to rounding)", before.lost, now.lost))
+  rows.push(@row("(total)", total_of(before), total_of(now)))
+  unicode.format_table(rows, [:left, :right, :right])
+}
+
+fn Sheet.row(self, label: Str, before: Int, now: Int) -> List<Text> {
+  sign = if now > before { "+" } else { "" }
+  change = if now == before { "" } else { "{sign}{@amount(now - before)}" }
+  [label, change, @amount(now)]
+}
+
+fn Sheet.decision(self, decision: Decision) -> Text {
+  name = @name(decision.choice.candidate)
+  var text = ""
+  if decision.choice.tie is some(tie) {
+    extreme: Extreme = if decision.action == :eliminate { :fewest } else { :most }
+    text += @tie(tie, extreme, decision.round)
+    if tie.left().size > 1 { text += "  By lot among {@names(tie.left())}: {name}.\n" }
+  }
+
+  text + "{name} {decision.action.description}.\n"
+}
+
+// Says who was tied, and what each earlier round that told them apart showed.
+fn Sheet.tie(self, tie: Tie, extreme: Extreme, round: Size) -> Text {
+  votes = @amount(@count.rounds[round].tally.votes[tie.tied[0]])
+  var text = "{@names(tie.tied)} are tied on {votes} votes.\n", compared = tie.tied
+  for comparison in tie.comparisons {
+    earlier = @count.rounds[comparison.round].tally.votes
+    figures = listed(compared.map(each => "{@name(each)} had {@amount(earlier[each])}"))
+    text += "  In round {comparison.round + 1}, {figures}. "
+    text += "The {extreme.name}: {@names(comparison.left)}.\n"
+    compared = comparison.left
+  }
+
+  text
+}
+
+fn Sheet.result(self) -> Text {
+  var rows = List<List<Text>>()
+  for decision in @count.decisions {
+    if decision.action.status == :elected {
+      rows.push([@name(decision.choice.candidate), "in round {decision.round + 1}"])
+    }
+  }
+
+  var text = "Elected\n{indented(unicode.format_table(rows, []))}"
+  unfilled = @count.seats - @count.seats_to_fill
+  if unfilled > 0 {
+    text += "\nToo few candidates stood to fill {unfilled.with_noun("more seat")}.\n"
+  }
+
+  text
+}

@@ -1,0 +1,58 @@
+import ./blt
+import ./tabulate { Method, tabulate }
+import ./ties { TieBreaker }
+
+fn sheet_for(file: [u8], method: Method, lot: List<Candidate>? = none) -> Text {
+  election = blt.parse(file)
+  breaker = TieBreaker { rule: :backward, lot }
+  rules = Rules { method, precision: method.usual_precision, breaker }
+  write(election, rules, tabulate(election, rules))
+}
+
+const club: [u8] = embed "../examples/club.blt"
+const club_by_gregory: [u8] = embed "../examples/club.gregory.txt"
+
+test "the example's sheet under Gregory rules" {
+  expect sheet_for(club, :gregory).bytes == club_by_gregory
+}
+
+// Makes a file for one seat and five candidates.
+fn file_with(lines: Str) -> Text {
+  "5 1\n{lines}\n0\n\"Ada\"\n\"Bo\"\n\"Cy\"\n\"Dee\"\n\"Eli\"\n\"Club\""
+}
+
+// Eli's ballot brings Ada level with Bo and Cy, who have been level all along.
+const three_way_tie = file_with("2 1 0\n3 2 0\n3 3 0\n4 4 0\n1 5 1 0")
+
+test "a tie's reason gives the earlier round and its figures" {
+  expect sheet_for(three_way_tie, :gregory).contains("""
+      Ada, Bo and Cy are tied on 3.00000 votes.
+        In round 1, Ada had 2.00000, Bo had 3.00000 and Cy had 3.00000. The fewest: Ada.
+      Ada has the fewest votes, and is eliminated.
+    """)
+}
+
+test "a tie's reason says when the lot decided, and the sheet gives the lot" {
+  text = sheet_for(three_way_tie, :gregory, lot: [4, 2, 3, 1, 0])
+  expect text.contains("Lot, most favored first  Eli, Cy, Dee, Bo and Ada\n")
+  expect text.contains("""
+      Bo and Cy are tied on 3.00000 votes.
+        By lot among Bo and Cy: Bo.
+      Bo has the fewest votes, and is eliminated.
+    """)
+}
+
+test "a sheet that stops for a lot declares no result" {
+  expect sheet_for(three_way_tie, :gregory).ends_with("""
+      Bo and Cy are tied on 3.00000 votes.
+
+    NO RESULT: only a lot can separate Bo and Cy.
+
+    """)
+}
+
+test "withdrawals and seats that can't be filled are reported" {
+  text = sheet_for("2 3\n-1\n1 2 0\n0\n\"Ada\"\n\"Bo\"\n\"Club\"", :gregory)
+  expect text.contains("Withdrawn       Ada\n")
+  expect text.ends_with("  Bo  in round 1\n\nToo few candidates stood to fill 2 more seats.\n")
+}
