@@ -6,6 +6,8 @@ import io
 import system
 import ./blt
 import ./election { Election }
+import ./lot
+import ./marks { Candidate }
 import ./precision { Places, Precision, Rounding }
 import ./sheet
 import ./tabulate { Method, Rules, tabulate }
@@ -13,11 +15,19 @@ import ./ties { TieBreaker, TieRule }
 
 // Counts ranked ballots for several seats, and prints a round-by-round count sheet.
 data Options {
-  file: cli.FileOrDash,       // the ballots in BLT format, or - for standard input
-  method: Method,             // how a surplus is passed on
-  places: Places?,            // decimal places (default: 5)
-  rounding: Rounding?,        // which way to round (default: down)
+  file: cli.FileOrDash,  // the ballots in BLT format, or - for standard input
+  method: Method,  // how a surplus is passed on
+  places: Places?,  // decimal places (default: 5)
+  rounding: Rounding?,  // which way to round (default: down)
   ties: TieRule = :backward,  // which earlier rounds break a tie, if any, before the lot does
+  lot: Text?,  // every candidate's number as drawn by hand, the most favored first, as in 3,1,2
+  seed: Seed?,  // draw the lot from this text instead
+} where lot is none or seed is none, "give --lot or --seed, but not both"
+
+type Seed = Text where is_plain_line(it), "must be one line of text, and not blank"
+
+fn is_plain_line(text: Str) -> Bool {
+  not text.is_blank() and not text.char_list().any(char => char.is_unsafe_to_print())
 }
 
 Options is cli.Cli {
@@ -44,26 +54,36 @@ fn read_election(file: cli.FileOrDash) -> Election {
   }
 }
 
-fn chosen_rules(options: Options) -> Rules {
+fn chosen_lot(options: Options, election: Election) -> List<Candidate>? {
+  candidates = election.names.size
+  if options.seed is some(seed) { return lot.from_seed(seed, candidates, election.withdrawn) }
+  lot.parse(try options.lot, candidates, election.withdrawn) catch e {
+    fail Failure { exit: :bad_command, message: "--lot: {e.message}" }
+  }
+}
+
+fn chosen_rules(options: Options, election: Election) -> Rules {
   usual = options.method.usual_precision
   precision = Precision {
     places: options.places else usual.places,
     rounding: options.rounding else usual.rounding,
   }
 
-  Rules { method: options.method, precision, breaker: TieBreaker { rule: options.ties, lot: none } }
+  breaker = TieBreaker { rule: options.ties, lot: chosen_lot(options, election) }
+  Rules { method: options.method, precision, breaker, seed: options.seed }
 }
 
 fn run(options: Options) {
   election = read_election(options.file)
-  rules = chosen_rules(options)
+  rules = chosen_rules(options, election)
   outcome = tabulate(election, rules)
   io.with_stdout(print => print(sheet.write(election, rules, outcome))) catch e {
     fail Failure { exit: :output_lost, message: "the count sheet is incomplete: {e}" }
   }
 
   if outcome.needs_lot is not none {
-    fail Failure { exit: :needs_lot, message: "only a lot can break a tie" }
+    message = "only a lot can break a tie: draw one, and count again with --lot or --seed"
+    fail Failure { exit: :needs_lot, message }
   }
 }
 

@@ -45,6 +45,9 @@ test "a wrong command exits with 2, and prints no sheet" with scenarios {
         "--method gregory --places 10 club.blt",
         "--method gregory --places 2 --places 3 club.blt",
         "--method borda club.blt",
+        "--method gregory --lot 1 level.blt",
+        "--method gregory --lot 1,2 --seed 7 level.blt",
+        "--method gregory --seed= level.blt",
       )
     )
 
@@ -57,6 +60,16 @@ test "a tie that needs a lot exits with 3" with scenarios {
     ran = run_command("--method gregory level.blt")
     expect ran.exit_code == 3
     expect ran.stdout.ends_with("NO RESULT: only a lot can separate Ada and Bo.\n")
+  })
+}
+
+test "a lot or a seed breaks that tie" with scenarios {
+  with_tool(() => {
+    expect run_command("--method gregory --lot 1,2 level.blt").stdout.ends_with("Ada  in round 2\n")
+    expect run_command("--method gregory --lot 2,1 level.blt").stdout.ends_with("Bo  in round 2\n")
+    seeded = run_command("--method gregory --seed 4162 level.blt").stdout
+    expect seeded.contains("Seed of the lot          \"4162\"\n")
+    expect seeded.ends_with("Bo  in round 2\n")
   })
 }
 

@@ -63,6 +63,7 @@ fn Sheet.rules_table(self) -> Text {
     ["Ties", @rules.breaker.rule.description],
   ]
 
+  if @rules.seed is some(seed) { rows.push(["Seed of the lot", "\"{seed}\""]) }
   if @rules.breaker.lot is some(lot) { rows.push(["Lot, most favored first", @names(lot)]) }
   if not @election.withdrawn.is_empty() {
     rows.push(["Withdrawn", @names(@count.with_status(:withdrawn))])

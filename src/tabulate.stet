@@ -9,7 +9,12 @@ pub table Method | description: Str             | usual_precision: Precision {
   gregory        | "weighted inclusive Gregory" | Precision { places: 5, rounding: :down }
 }
 
-pub data Rules { method: Method, precision: Precision, breaker: TieBreaker }
+pub data Rules {
+  method: Method,
+  precision: Precision,
+  breaker: TieBreaker,
+  seed: Text? = none,  // What the lot was drawn from, if it wasn't drawn by hand.
+}
 
 // A count that needs a lot has stopped at that tie, and holds the rounds up to it.
 pub data Outcome { count: Count, needs_lot: NeedsLot? }

@@ -1,0 +1,45 @@
+// The lot is an order of the candidates, from the most favored to the least. It's fixed before the
+// count, so that anyone can repeat the count and get the same result.
+import sha256
+import ./marks { Candidate }
+
+pub data BadLot { message: Text }
+
+// Reads a lot that was drawn by hand, as in "3,1,2". Someone who withdrew after the draw may be
+// listed, and is left out.
+pub fn parse(text: Str, candidates: Size, withdrawn: Set<Candidate>) -> List<Candidate> {
+  claim if succeeds {
+    every candidate in 0..candidates { result.has(candidate) == not withdrawn.has(candidate) }
+  }
+
+  var lot = List<Candidate>()
+  for word in text.split(',') {
+    number = word.trim().parse_digits(10) else fail not_a_candidate(word, candidates)
+    if not (1 <= number <= candidates) { fail not_a_candidate(word, candidates) }
+    if lot.has(number - 1) {
+      fail BadLot { message: "candidate {number} is listed twice" }
+    }
+
+    lot.push(number - 1)
+  }
+
+  for candidate in 0..candidates {
+    if not lot.has(candidate) and not withdrawn.has(candidate) {
+      fail BadLot { message: "candidate {candidate + 1} is missing" }
+    }
+  }
+
+  lot.filter(candidate => not withdrawn.has(candidate))
+}
+
+fn not_a_candidate(word: Str, candidates: Size) -> BadLot {
+  BadLot { message: "expected a candidate's number from 1 to {candidates}, but found \"{word}\"" }
+}
+
+// Orders the candidates by the SHA-256 of "SEED,NUMBER", the lowest first, which an observer can
+// check without this program.
+pub fn from_seed(seed: Str, candidates: Size, withdrawn: Set<Candidate>) -> List<Candidate> {
+  everyone: List<Candidate> = List.filled_by(candidates, candidate => candidate)
+  standing = everyone.filter(candidate => not withdrawn.has(candidate))
+  standing.sorted_by(candidate => sha256.sha256("{seed},{candidate + 1}"))
+}
