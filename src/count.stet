@@ -78,6 +78,7 @@ pub fn Count.add_round(edit self, take round: Round) {
   proved require round.tally.accounts_for(@total)
 
   claim if succeeds { @vacancies() == 0 or @can_eliminate() }
+  claim if @breaker.lot is not none { succeeds }
 
   @rounds.push(round)
   @elect_with_quota()
@@ -104,6 +105,7 @@ fn Count.elect_with_quota(edit self) {
   require not @rounds.is_empty()
 
   claim if succeeds { @vacancies() == 0 or @nobody_has_quota() }
+  claim if @breaker.lot is not none { succeeds }
 
   while @vacancies() > 0 {
     leaders = with_extreme(@with_status(:continuing), :most, @latest().tally.votes)

@@ -17,8 +17,8 @@ import ./ties { TieBreaker, TieRule }
 data Options {
   file: cli.FileOrDash,  // the ballots in BLT format, or - for standard input
   method: Method,  // how a surplus is passed on
-  places: Places?,  // decimal places (default: 5)
-  rounding: Rounding?,  // which way to round (default: down)
+  places: Places?,  // decimal places (5 for gregory and 9 for meek by default)
+  rounding: Rounding?,  // which way to round (down for gregory and up for meek by default)
   ties: TieRule = :backward,  // which earlier rounds break a tie, if any, before the lot does
   lot: Text?,  // every candidate's number as drawn by hand, the most favored first, as in 3,1,2
   seed: Seed?,  // draw the lot from this text instead

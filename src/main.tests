@@ -3,6 +3,7 @@ import server/scenarios { CommandResult, run_command, start_command }
 
 const club: Str = embed "../examples/club.blt"
 const club_by_gregory: Str = embed "../examples/club.gregory.txt"
+const club_by_meek: Str = embed "../examples/club.meek.txt"
 const level = "2 1\n1 1 0\n1 2 0\n0\n\"Ada\"\n\"Bo\"\n\"Club\"\n"
 
 fn with_tool(scene: fn()) {
@@ -15,6 +16,13 @@ test "a file or standard input is counted" with scenarios {
     expect run_command("--method gregory club.blt") == CommandResult { stdout: club_by_gregory }
     expect run_command("--method gregory -", input: club)
       == CommandResult { stdout: club_by_gregory }
+  })
+}
+
+test "the example's sheet under Meek rules" with scenarios {
+  with_tool(() => {
+    expect run_command("--method meek --seed 4162 club.blt")
+      == CommandResult { stdout: club_by_meek }
   })
 }
 

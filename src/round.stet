@@ -14,10 +14,21 @@ pub spec fn Tally.accounts_for(self, total: Int) -> Bool {
 pub data Round { tally: Tally, quota: Int = 0, transfer: Transfer = :first_preferences }
 
 // How the votes came to be where a round has them.
-pub type Transfer = first_preferences | elimination(Candidate) | surplus(Surplus)
+pub type Transfer =
+  | first_preferences
+  | elimination(Candidate)
+  | surplus(Surplus)
+  | settling(Settling)
 
 // Under Gregory rules, each of a winner's ballots moves on at `amount / held` of its value.
 pub data Surplus { winner: Candidate, amount: Int, held: Int, revaluations: List<Revaluation> }
 
 // The value of some ballots before and after a surplus was passed on.
 pub data Revaluation { ballots: Int, before: Int, after: Int }
+
+// Under Meek rules, every round moves all of the surpluses, and any loser's ballots, at once.
+pub data Settling {
+  eliminated: Candidate?,
+  adjustments: Int,                   // How many times the fractions were adjusted.
+  fractions: List<(Candidate, Int)>,  // How much each winner keeps of a whole vote.
+}

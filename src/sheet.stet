@@ -3,7 +3,7 @@ import unicode
 import ./count { Count, Decision, Status }
 import ./election { Election }
 import ./marks { Candidate, Flaw }
-import ./round { Surplus, Tally }
+import ./round { Settling, Surplus, Tally }
 import ./tabulate { Outcome, Rules, first_statuses }
 import ./ties { Extreme, Tie }
 
@@ -90,6 +90,10 @@ fn Sheet.round_heading(self, round: Size) -> Text {
     :first_preferences => ("first preferences", "")
     :elimination(loser) => ("the ballots of {@name(loser)} move on", "")
     :surplus(surplus) => ("the surplus of {@name(surplus.winner)} moves on", @surplus(surplus))
+    :settling(settling) => match settling.eliminated {
+      some(loser) => ("the ballots of {@name(loser)} move on", @settling(settling))
+      none => ("the winners' surpluses move on", @settling(settling))
+    }
   }
 
   quota = "Quota: {@amount(@count.rounds[round].quota)}\n"
@@ -101,6 +105,16 @@ fn Sheet.surplus(self, surplus: Surplus) -> Text {
   for each in surplus.revaluations {
     ballots = each.ballots.with_noun("ballot")
     text += "Value of {ballots}: {@amount(each.before)} each, now {@amount(each.after)}\n"
+  }
+
+  text
+}
+
+fn Sheet.settling(self, settling: Settling) -> Text {
+  if settling.fractions.is_empty() { return "" }
+  var text = "Settled after {settling.adjustments.with_noun("adjustment")}\n"
+  for (winner, fraction) in settling.fractions {
+    text += "Fraction that {@name(winner)} keeps: {@amount(fraction)}\n"
   }
 
   text

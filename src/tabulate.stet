@@ -2,11 +2,13 @@
 import ./count { Count, Status, how_many }
 import ./election { Election }
 import ./gregory
+import ./meek
 import ./precision { Precision }
 import ./ties { NeedsLot, TieBreaker }
 
 pub table Method | description: Str             | usual_precision: Precision {
   gregory        | "weighted inclusive Gregory" | Precision { places: 5, rounding: :down }
+  meek           | "Meek"                       | Precision { places: 9, rounding: :up }
 }
 
 pub data Rules {
@@ -34,6 +36,7 @@ pub fn tabulate(election: Election, rules: Rules) -> Outcome {
   var count = Count.new(total, election.seats, first_statuses(election), rules.breaker)
   match rules.method {
     :gregory => gregory.run(edit count, election.ballots, rules.precision)
+    :meek => meek.run(edit count, election.ballots, rules.precision)
   } catch needs_lot {
     return Outcome { count, needs_lot }
   }

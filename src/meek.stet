@@ -1,0 +1,132 @@
+// Meek's method. Each winner keeps a fraction of whatever reaches them, and passes the rest down
+// the ballot. The fractions and the quota are adjusted in turn until the count settles.
+import ./ballots { Ballots }
+import ./count { Count, Status }
+import ./marks { Candidate }
+import ./precision { Precision }
+import ./round { Round, Settling, Tally }
+
+// Adds rounds to a new count until its seats are filled.
+pub fn run(edit count: Count, ballots: Ballots, precision: Precision) {
+  proved require count.total == ballots.total * precision.one_vote()
+
+  claim if succeeds { count.vacancies() == 0 }
+  claim if count.breaker.lot is not none { succeeds }
+  claim every round in count.rounds[(old count.rounds).size..] { round.tally.lost == 0 }
+
+  var keep = List.filled(count.statuses.size, precision.one_vote())
+  first = settle(edit keep, count, ballots, precision, none)
+  var vacancies_when_settled = count.vacancies()
+  count.add_round(Round { ..first, transfer: :first_preferences })
+  while count.vacancies() > 0 {
+    // A new winner's surplus may still save the lowest candidate, so it has to move first.
+    has_new_winner = count.vacancies() < vacancies_when_settled
+    loser: Candidate? = if has_new_winner { none } else { count.eliminate_lowest() }
+    vacancies_when_settled = count.vacancies()
+    count.add_round(settle(edit keep, count, ballots, precision, loser))
+  }
+}
+
+// Lowers the fractions that the winners keep, until another adjustment would change none of them.
+// A fraction never rises, which is why this ends however the shares are rounded.
+fn settle(
+  edit keep: List<Int>,
+  count: Count,
+  ballots: Ballots,
+  precision: Precision,
+  eliminated: Candidate?,
+) -> Round {
+  require keep.all(fraction => fraction >= 0)
+
+  claim result.tally.accounts_for(ballots.total * precision.one_vote())
+  claim result.tally.lost == 0
+  claim terminates
+
+  paths = paths_of(ballots, count.statuses)
+  winners = count.with_status(:elected)
+  var adjustments = 0
+  loop {
+    invariant keep.all(fraction => fraction >= 0)
+    decreases keep.sum()
+
+    tally = distribute(paths, keep, precision)
+    quota = tally.votes.sum() / (count.seats + 1) + 1
+    if not lower_fractions(edit keep, winners, tally.votes, quota, precision) {
+      fractions = winners.map(winner => (winner, keep[winner]))
+      return Round {
+        tally,
+        quota,
+        transfer: :settling(Settling { eliminated, adjustments, fractions }),
+      }
+    }
+
+    adjustments += 1
+  }
+}
+
+// Scales each winner's fraction down to what would leave them a quota. Returns whether any changed.
+fn lower_fractions(
+  edit keep: List<Int>,
+  winners: [Candidate],
+  votes: [Int],
+  quota: Int,
+  precision: Precision,
+) -> Bool {
+  claim if result { keep.sum() < (old keep).sum() } else { keep == old keep }
+  claim if (old keep).all(fraction => fraction >= 0) { keep.all(fraction => fraction >= 0) }
+
+  var has_changed = false
+  for winner in winners {
+    if votes[winner] <= quota { continue }
+    lowered = precision.share(keep[winner], quota, votes[winner])
+    if lowered < keep[winner] {
+      keep[winner] = lowered
+      has_changed = true
+    }
+  }
+
+  has_changed
+}
+
+// A ballot's path is the winners that it passes through, and then the first continuing candidate,
+// who keeps all that's left. Far fewer paths than rankings differ, which makes each adjustment
+// cheap. Returns how many ballots take each path.
+fn paths_of(ballots: Ballots, statuses: [Status]) -> Map<List<Candidate>, Int> {
+  claim result.values().sum() == ballots.total
+
+  var paths = Map<List<Candidate>, Int>(), path = List<Candidate>()
+  for at, bundle in ballots.bundles {
+    invariant paths.values().sum() == ballots.bundles[..at].sum(each => each.size)
+
+    path.clear()
+    for candidate in bundle.ranking {
+      if statuses[candidate] is :elected | :continuing { path.push(candidate) }
+      if statuses[candidate] == :continuing { break }
+    }
+
+    paths.get_or_insert(path, 0) += bundle.size
+  }
+
+  paths
+}
+
+// What a candidate keeps is rounded, and exactly the rest moves on, so no fraction is ever lost.
+fn distribute(paths: Map<List<Candidate>, Int>, keep: [Int], precision: Precision) -> Tally {
+  claim result.accounts_for(paths.values().sum() * precision.one_vote())
+  claim result.lost == 0
+
+  one_vote = precision.one_vote()
+  var tally = Tally { votes: List.filled(keep.size, 0) }
+  for path, ballots in paths {
+    var left = one_vote
+    for candidate in path {
+      kept = precision.share(left, keep[candidate], one_vote)
+      tally.votes[candidate] += ballots * kept
+      left -= kept
+    }
+
+    tally.exhausted += ballots * left
+  }
+
+  tally
+}
