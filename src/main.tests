@@ -40,6 +40,10 @@ test "a wrong ballot file exits with 1, and prints no sheet" with scenarios {
   with_tool(() => {
     stderr = "tally: wrong.blt:2: expected a candidate's number from 1 to 2, but found \"3\"\n"
     expect run_command("--method gregory wrong.blt") == CommandResult { exit_code: 1, stderr }
+    expect run_command("--method meek -", input: club[..club.size - 27]) == CommandResult {
+      exit_code: 1,
+      stderr: "tally: -: the file ends before the election's title\n",
+    }
   })
 }
 

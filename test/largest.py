@@ -1,0 +1,42 @@
+#!/usr/bin/env python3
+# Counts the most ballots that are allowed, at the most decimal places, with the built program,
+# $PROGRAM. The printed figures of every round have to add up, whatever the order of the file.
+import os
+import random
+import re
+import subprocess
+
+BALLOTS, LINES, CANDIDATES, SEATS = 1_000_000_000, 200_000, 30, 9
+
+rng = random.Random(1)
+numbers = range(1, CANDIDATES + 1)
+popularity = [1 / number for number in numbers]
+lines = []
+for _ in range(LINES):
+    ranks = rng.choices(numbers, popularity, k=rng.randint(1, 15))
+    lines.append(" ".join(map(str, [BALLOTS // LINES, *ranks, 0])))
+
+
+def count(lines, method, rounding):
+    names = [f'"Candidate{number}"' for number in numbers]
+    text = "\n".join([f"{CANDIDATES} {SEATS}", *lines, "0", *names, '"Largest"'])
+    options = ["--method", method, "--places", "9", "--rounding", rounding, "--seed", "1"]
+    command = [os.environ["PROGRAM"], *options, "-"]
+    return subprocess.run(command, input=text, stdout=subprocess.PIPE, text=True, check=True).stdout
+
+
+def last_figure(row):
+    return int(re.findall(r"-?\d+\.\d{9}", row)[-1].replace(".", ""))
+
+
+shuffled = rng.sample(lines, len(lines))
+for method in ["gregory", "meek"]:
+    for rounding in ["down", "up", "nearest"]:
+        sheet = count(lines, method, rounding)
+        blocks = sheet.split("\n\n")
+        tables = [block.splitlines()[1:] for block in blocks if block.startswith("  Candidate ")]
+        assert len(tables) > SEATS
+        for *rows, total in tables:
+            assert sum(map(last_figure, rows)) == last_figure(total) == BALLOTS * 10**9
+        assert blocks[-1].count(" in round ") == SEATS
+        assert count(shuffled, method, rounding) == sheet
