@@ -17,6 +17,7 @@ pub fn Ballots.of(bundles: [Bundle]) -> Ballots {
 
   claim result.total == bundles.sum(bundle => bundle.size)
   claim never panics
+  claim terminates
 
   merge_neighbors(bundles.sorted())
 }
