@@ -54,6 +54,7 @@ test "a wrong command exits with 2, and prints no sheet" with scenarios {
         "club.blt",
         "--method gregory",
         "--method gregory missing.blt",
+        "--method gregory --places 0 --rounding up club.blt",
         "--method gregory --places 10 club.blt",
         "--method gregory --places 2 --places 3 club.blt",
         "--method borda club.blt",

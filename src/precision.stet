@@ -1,8 +1,9 @@
 // Fixed-point arithmetic on votes. An amount is a whole number of units, and a unit is one step of
 // the last decimal place, so sums are exact and only `share` ever rounds.
 
-// With nine places, a billion votes still fit in an Int several times over.
-pub type Places = Int where 0 <= it <= 9
+// With no places, a winner's ballot could only move on whole or not at all, so it would count twice
+// or be thrown away. With nine, a billion votes still fit in an Int several times over.
+pub type Places = Int where 1 <= it <= 9
 
 pub table Rounding | description: Str {
   down             | "down"
@@ -42,7 +43,6 @@ pub fn Precision.share(self, amount: Int, part: Int, whole: Int) -> Int {
 
 // Writes an amount with all of its decimal places.
 pub fn Precision.format(self, amount: Int) -> Text {
-  if @places == 0 { return "{amount}" }
   sign = if amount < 0 { "-" } else { "" }
   units = amount.abs()
   "{sign}{units / @one_vote()}.{(units % @one_vote()).zero_pad(@places)}"

@@ -19,7 +19,7 @@ test "a share is exact even if its product doesn't fit in an Int" {
 }
 
 test "an amount is written with every place, and with its sign" {
-  expect Precision { places: 0, rounding: :down }.format(-12) == "-12"
+  expect Precision { places: 1, rounding: :down }.format(-12) == "-1.2"
   expect Precision { places: 3, rounding: :down }.format(0) == "0.000"
   expect Precision { places: 3, rounding: :down }.format(12_050) == "12.050"
   expect Precision { places: 3, rounding: :down }.format(-7) == "-0.007"
