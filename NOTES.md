@@ -8,6 +8,8 @@
   instead of losing them. The sheet shows that as a negative loss, so that the round still adds up.
 - **When has a Meek count settled?** The spec gives no tolerance. Here it has settled when another
   adjustment would change no winner's fraction at the chosen number of decimal places.
+- **Which numbers of decimal places make sense?** 1 to 9 are accepted. With 0, a ballot could only
+  move on whole or not at all. Beyond 9, a billion ballots wouldn't fit the 64-bit arithmetic.
 
 ## Rules that must always hold
 
@@ -17,6 +19,23 @@
    that moves.
 3. The order of the ballots in the file never changes the result.
 4. A finished count fills every seat that there's a candidate for, and never more.
-5. Nobody is eliminated while they hold a quota, or while somebody else has fewer votes.
+5. Nobody is eliminated while they hold a quota, or while another continuing candidate has fewer
+   votes.
 6. A tie is decided only by the chosen rule, and the sheet says why.
 7. A damaged or cut-off ballot file is refused, and never counted in part.
+
+## Other rules that a user would notice
+
+- Candidates' names have to differ by more than case. Names, the title and the seed can't be blank or
+  hold control characters.
+- A line's number of ballots is a whole number, and at least 1.
+- An overvote ends a ballot even if all but one of its candidates have withdrawn or been ranked
+  already. `2=2` is just a mark for candidate 2.
+- Empty ranks after a ballot's last mark, and marks after an overvote, aren't reported as mismarks.
+- A lot may list a candidate who has withdrawn, who's then left out of it.
+- If fewer candidates stand than there are seats, all are elected, and the sheet says how many seats
+  are left.
+- If rounding lifts more candidates to the quota than there are seats, the highest are elected.
+- The count ends as soon as the seats are filled, so the last surpluses don't move.
+- A round's table shows who's elected or eliminated after that round's decisions.
+- An option that's given twice is refused.
