@@ -91,14 +91,15 @@ If a lot is needed and neither was given, the sheet stops at that tie and declar
 
 ## What's proved, and what's tested
 
-These are proved for every count that returns:
+These are proved:
 
 - In every round, the candidates' votes, the votes with no preference left and the loss to rounding
   add up exactly to the valid ballots.
 - Each share is rounded in the chosen direction. A Gregory surplus loses or gains less than one step
   of the last place for each ballot that moves, and never gains when rounding down. Eliminations and
   Meek rounds lose nothing.
-- The same lines of valid ballots, in any order, give the count the very same input.
+- Once they've been read, the same lines of valid ballots give the count the very same input,
+  whatever their order.
 - A finished count elects as many candidates as there are seats, or everyone who stands if that's
   fewer. A count that has a lot never stops at a tie.
 - An eliminated candidate is below the quota, and no continuing candidate has fewer votes.
@@ -111,4 +112,4 @@ tied candidate is picked and why, and the printed text. On generated elections, 
 and winners are compared with a separate ballot-by-ballot model, and checked for adding up, for
 being the same after a shuffle, and for giving a group of voters the seats that its quotas earn. A
 script counts a billion ballots. Indexes and overflow are checked at run time where they aren't
-proved.
+proved, and a failed check ends the program without a sheet.

@@ -17,6 +17,7 @@ pub fn run(edit count: Count, ballots: Ballots, precision: Precision) {
   var piles = Piles.new(ballots, count.statuses, precision.one_vote())
   count.add_round(Round { tally: piles.tally(), quota, transfer: :first_preferences })
   while count.vacancies() > 0 {
+    // No move changes the total, which is why every round adds up.
     invariant piles.total() == count.total
 
     over_quota =
