@@ -31,7 +31,11 @@ fn is_plain_line(text: Str) -> Bool {
 }
 
 Options is cli.Cli {
-  file as "FILE", method as "--method", rounding as "--rounding", ties as "--ties"
+  file as "FILE",
+  method as "--method",
+  rounding as "--rounding",
+  ties as "--ties",
+  lot as "--lot ORDER"
 }
 
 table Exit        | code: u8 {
