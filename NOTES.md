@@ -36,6 +36,8 @@
 - If fewer candidates stand than there are seats, all are elected, and the sheet says how many seats
   are left.
 - If rounding lifts more candidates to the quota than there are seats, the highest are elected.
+- Votes are compared exactly as they're printed, so a difference in the last place isn't a tie, even if
+  rounding caused it.
 - The count ends as soon as the seats are filled, so the last surpluses don't move.
 - A round's table shows who's elected or eliminated after that round's decisions.
 - An option that's given twice is refused.
