@@ -1,7 +1,7 @@
 // Counts generated elections from the file's text to the printed sheet, and checks what's printed.
 import random
 import ./blt
-import ./model { Answer, Contest, Figures, candidates }
+import ./model { Answer, Contest, Figures, candidates, names }
 import ./precision { Places, Precision, Rounding }
 import ./sheet
 import ./tabulate { Method, Rules, tabulate }
@@ -15,18 +15,27 @@ type Seats = Int where 1 <= it <= 5
 data Line { voters: Voters, marks: List<Candidate> }
 
 data Setup {
-  seats: Seats,
-  withdrawn: Candidate?,
+  seats: Seats = 1,
+  withdrawn: Candidate? = none,
   method: Method,
-  places: Places,
-  rounding: Rounding,
+  places: Places = 1,
+  rounding: Rounding = :down,
   ties: TieRule,
+  lot_seed: u32 = 0,
+  has_lot: Bool = false,
 }
 
-const names = "ABCDE"
-const lot: List<Size> = [3, 0, 4, 2, 1]
+fn Setup.standing(self) -> List<Size> {
+  everyone: List<Size> = List.filled_by(candidates, each => each)
+  everyone.filter(each => each != @withdrawn)
+}
 
-fn Setup.standing(self) -> List<Size> { lot.filter(each => each != @withdrawn) }
+fn Setup.lot(self) -> List<Size>? {
+  if not @has_lot { return none }
+  var lot = @standing(), rng = random.new(@lot_seed)
+  rng.shuffle(edit lot)
+  lot
+}
 
 // Returns one ranking for each valid ballot.
 fn Setup.ballots(self, lines: [Line]) -> List<List<Int>> {
@@ -51,11 +60,7 @@ fn Setup.printed_sheet(self, lines: [Line]) -> Text {
 
   election = blt.parse(file)
   precision = Precision { places: @places, rounding: @rounding }
-  rules = Rules {
-    method: @method,
-    precision,
-    breaker: TieBreaker { rule: @ties, lot: @standing() },
-  }
+  rules = Rules { method: @method, precision, breaker: TieBreaker { rule: @ties, lot: @lot() } }
 
   sheet.write(election, rules, tabulate(election, rules))
 }
@@ -68,7 +73,7 @@ fn last_figure(line: Str) -> Int {
 fn candidate_named(line: Str) -> Int { names.find(line.trim()[0]) else panic("no name") }
 
 fn read_back(text: Str) -> Answer {
-  var answer = Answer { rounds: [], winners: [] }, quota = 0
+  var answer = Answer {}, quota = 0
   for block in text.split_text("\n\n") {
     lines = block.lines()
     if block.starts_with("Round") { quota = last_figure(lines[lines.size - 1]) }
@@ -83,13 +88,31 @@ fn read_back(text: Str) -> Answer {
         exhausted,
         lost: last_figure(lines[lines.size - 2]),
       })
+    } else if block.starts_with("  ") or block.starts_with("NO RESULT") {
+      for line in lines { answer.reasons.push((answer.rounds.size, line.trim())) }
     }
   }
 
   answer
 }
 
-test "every printed figure and winner matches a plain model" (setup: Setup, lines: List<Line>) {
+fn Setup.modeled(self, lines: [Line]) -> Answer {
+  model.count(Contest {
+    ballots: @ballots(lines),
+    standing: @standing().map(each => Int(each)),
+    lot: @lot()?.map(each => Int(each)),
+    seats: @seats,
+    is_meek: @method == :meek,
+    one_vote: 10.pow(@places),
+    rounding: @rounding.name,
+    ties: @ties.name,
+  })
+}
+
+test "every printed figure, reason and winner matches a plain model" (
+  setup: Setup,
+  lines: List<Line>,
+) {
   ballots = setup.ballots(lines)
   if ballots.is_empty() {
     expect setup.printed_sheet(lines) fails blt.Problem {
@@ -100,17 +123,48 @@ test "every printed figure and winner matches a plain model" (setup: Setup, line
     return
   }
 
-  contest = Contest {
-    ballots,
-    standing: setup.standing().map(each => Int(each)),
-    seats: setup.seats,
-    is_meek: setup.method == :meek,
-    one_vote: 10.pow(setup.places),
-    rounding: setup.rounding.name,
-    ties: setup.ties.name,
+  expect read_back(setup.printed_sheet(lines)) == setup.modeled(lines)
+}
+
+// These elections are made close, and the test checks that each way of ending a tie came up.
+test "the ties of close elections are broken and explained as the model does" {
+  (method, ties, has_lot) = (each(Method.all), each(TieRule.all), each(true, false))
+  var rng = random.new(1), sheets = List<Text>()
+  for lot_seed in 0..150 {
+    lines = List.filled_by(6 + rng.below(12), _ => {
+      Line { voters: 1, marks: List.filled_by(3, _ => rng.below(candidates)) }
+    })
+
+    setup = Setup {
+      seats: 1 + rng.below(3),
+      method,
+      rounding: Rounding.all[rng.below(3)],
+      ties,
+      lot_seed: u32(lot_seed),
+      has_lot,
+    }
+
+    printed = setup.printed_sheet(lines)
+    expect read_back(printed) == setup.modeled(lines)
+    sheets.push(printed)
   }
 
-  expect read_back(setup.printed_sheet(lines)) == model.count(contest)
+  expect sheets.any(text => text.contains(if has_lot { "By lot among" } else { "NO RESULT" }))
+  expect sheets.any(text => text.contains("The fewest: ")) == (ties != :lot)
+}
+
+// D's and E's ballots bring A, B and C level. Each rule needs both earlier rounds for one of these.
+test "a tie that takes two earlier rounds to break gives the figures of each" {
+  (ties, papers): (TieRule, List<(Voters, List<Candidate>)>) = each(
+    (:backward, [(3, [0]), (4, [1]), (5, [2]), (1, [3, 0]), (1, [3, 1]), (1, [4, 0])]),
+    (:forward, [(4, [0]), (4, [1]), (5, [2]), (1, [3, 0]), (1, [3]), (1, [4, 1])]),
+  )
+
+  lines = papers.map(((voters, marks)) => Line { voters, marks })
+  setup = Setup { method: each(Method.all), ties }
+  printed = read_back(setup.printed_sheet(lines))
+  expect printed == setup.modeled(lines)
+  expect printed.reasons.count(((round, line)) => round == 3 and line.starts_with("In round")) == 2
 }
 
 test "the printed figures add up, and nobody holds less than nothing" (
@@ -143,7 +197,7 @@ test "voters who rank a slate first win a seat for each quota that they make up"
   generated: Setup,
   lines: List<Line>,
 ) {
-  setup = Setup { ..generated, places: max(generated.places, 5) }
+  setup = Setup { ..generated, places: max(generated.places, 5), has_lot: true }
   ballots = setup.ballots(lines)
   if ballots.is_empty() { return }
   winners = read_back(setup.printed_sheet(lines)).winners

@@ -2,7 +2,8 @@
 
 pub data Contest {
   ballots: List<List<Int>>,
-  standing: List<Int>,  // In the order of the lot, the most favored first.
+  standing: List<Int>,
+  lot: List<Int>?,  // The most favored first.
   seats: Int,
   is_meek: Bool,
   one_vote: Int,
@@ -11,15 +12,24 @@ pub data Contest {
 }
 
 pub const candidates = 5
+pub const names = "ABCDE"
 
 pub data Figures { quota: Int, votes: List<Int>, exhausted: Int, lost: Int }
-pub data Answer { rounds: List<Figures>, winners: List<Int> }
+
+pub data Answer {
+  rounds: List<Figures> = [],
+  reasons: List<(Int, Text)> = [],  // Each line about a tie or a decision, and its round's number.
+  winners: List<Int> = [],
+}
+
+type Stopped {}  // The count needs a lot, and has none.
 
 type Model {
   contest: Contest,
   hopeful: List<Int>,
   winners: List<Int> = [],
   rounds: List<Figures> = [],
+  reasons: List<(Int, Text)> = [],
   holders: List<Int?>,        // Gregory: who holds each ballot.
   values: List<Int>,          // Gregory: what each ballot is worth.
   passed_on: List<Int> = [],  // Gregory: the winners whose surplus has moved.
@@ -39,20 +49,26 @@ pub fn count(contest: Contest) -> Answer {
     }),
   }
 
-  loop {
-    model.rounds.push(if contest.is_meek { model.settle() } else { model.add_up_piles() })
-    winners_before = model.winners.size
-    model.elect()
-    if model.winners.size == contest.seats or model.hopeful.is_empty() { break }
-    if not contest.is_meek {
-      model.move_a_pile()
-    } else if model.winners.size == winners_before {
-      loser = model.eliminate()
-      model.keep[loser] = 0
-    }
+  model.fill_seats() catch _ {
+    return Answer { rounds: model.rounds, reasons: model.reasons }
   }
 
-  Answer { rounds: model.rounds, winners: model.winners.sorted() }
+  Answer { rounds: model.rounds, reasons: model.reasons, winners: model.winners.sorted() }
+}
+
+fn Model.fill_seats(edit self) {
+  loop {
+    @rounds.push(if @contest.is_meek { @settle() } else { @add_up_piles() })
+    winners_before = @winners.size
+    @elect()
+    if @winners.size == @contest.seats or @hopeful.is_empty() { break }
+    if not @contest.is_meek {
+      @move_a_pile()
+    } else if @winners.size == winners_before {
+      loser = @eliminate()
+      @keep[loser] = 0
+    }
+  }
 }
 
 fn Model.divide(self, top: i128, bottom: Int) -> Int {
@@ -64,6 +80,23 @@ fn Model.divide(self, top: i128, bottom: Int) -> Int {
 
 fn Model.now(self) -> Figures { @rounds[@rounds.size - 1] }
 
+fn Model.say(edit self, line: Str) { @reasons.push((@rounds.size, line)) }
+
+fn Model.amount(self, units: Int) -> Text {
+  one_vote = @contest.one_vote
+  "{units / one_vote}.{"{one_vote + units % one_vote}"[1..]}"
+}
+
+fn name(candidate: Int) -> Text { names[candidate..candidate + 1] }
+
+fn listed(items: [Text]) -> Text {
+  match items {
+    [only] => only
+    [first, second] => "{first} and {second}"
+    else => "{items[0]}, {listed(items[1..])}"
+  }
+}
+
 // Orders candidates by their votes, then by the rounds that the rule looks at, and then by the lot.
 fn Model.weakest_first(self, among: [Int]) -> List<Int> {
   among.sorted_by(candidate => {
@@ -71,24 +104,68 @@ fn Model.weakest_first(self, among: [Int]) -> List<Int> {
     var key: List<Int> = [@now().votes[candidate]]
     if @contest.ties == "backward" { key += history.reversed() }
     if @contest.ties == "forward" { key += history }
-    key.push(-(@contest.standing.find(candidate) else panic("they're standing")))
+    if @contest.lot is some(lot) {
+      key.push(-(lot.find(candidate) else panic("they're standing")))
+    }
+
     key
   })
 }
 
+// Picks the candidate with the "fewest" or the "most" votes. The reason is worked out afterward,
+// from the rounds in which their rivals' figures differ from theirs.
+fn Model.pick(edit self, among: [Int], extreme: Str) -> Int {
+  picked = @weakest_first(among)[if extreme == "fewest" { 0 } else { among.size - 1 }]
+  var tied = among.filter(each => @now().votes[each] == @now().votes[picked]).sorted()
+  if tied.size == 1 { return picked }
+  @say("{listed(tied.map(name))} are tied on {@amount(@now().votes[picked])} votes.")
+
+  var earlier = List.filled_by(if @contest.ties == "lot" { 0 } else { @rounds.size - 1 }, at => at)
+  if @contest.ties == "backward" { earlier.reverse() }
+  for round in earlier {
+    votes = @rounds[round].votes
+    level = tied.filter(each => votes[each] == votes[picked])
+    if level == tied { continue }
+    figures = listed(tied.map(each => "{name(each)} had {@amount(votes[each])}"))
+    @say("In round {round + 1}, {figures}. The {extreme}: {listed(level.map(name))}.")
+    tied = level
+  }
+
+  if tied.size == 1 { return picked }
+  if @contest.lot is none {
+    @say("NO RESULT: only a lot can separate {listed(tied.map(name))}.")
+    fail Stopped {}
+  }
+
+  @say("By lot among {listed(tied.map(name))}: {name(picked)}.")
+  picked
+}
+
 fn Model.elect(edit self) {
   is_seat_for_all = @winners.size + @hopeful.size <= @contest.seats
-  for candidate in @weakest_first(@hopeful).reversed() {
-    if @winners.size == @contest.seats { break }
-    if is_seat_for_all or @now().votes[candidate] >= @now().quota {
-      @winners.push(candidate)
-      @hopeful.retain(each => each != candidate)
-    }
+  votes = @now().votes
+  while @winners.size < @contest.seats and not @hopeful.is_empty() {
+    leaders = @hopeful.filter(each => @hopeful.all(rival => votes[each] >= votes[rival])).sorted()
+    has_quota = votes[leaders[0]] >= @now().quota
+    if not has_quota and not is_seat_for_all { break }
+    are_too_many = @winners.size + leaders.size > @contest.seats
+    winner = if are_too_many { @pick(leaders, "most") } else { leaders[0] }
+    @say(
+      if has_quota {
+        "{name(winner)} has reached the quota, and is elected."
+      } else {
+        "{name(winner)} is elected, since there's a seat for everyone who's left."
+      }
+    )
+
+    @winners.push(winner)
+    @hopeful.retain(each => each != winner)
   }
 }
 
 fn Model.eliminate(edit self) -> Int {
-  loser = @weakest_first(@hopeful)[0]
+  loser = @pick(@hopeful, "fewest")
+  @say("{name(loser)} has the fewest votes, and is eliminated.")
   @hopeful.retain(each => each != loser)
   loser
 }
@@ -107,13 +184,17 @@ fn Model.add_up_piles(self) -> Figures {
 
 fn Model.move_a_pile(edit self) {
   now = @now()
-  richest = copy @weakest_first(@winners.filter(winner => now.votes[winner] > now.quota)).last()
-  from = richest else @eliminate()
-  if richest is not none { @passed_on.push(from) }
+  over_quota = @winners.filter(winner => now.votes[winner] > now.quota)
+  from = if over_quota.is_empty() { @eliminate() } else { @pick(over_quota, "most") }
+  if not over_quota.is_empty() {
+    @say("{name(from)} has the largest surplus, which moves on next.")
+    @passed_on.push(from)
+  }
+
   for at in 0..@values.size {
     if @holders[at] != from { continue }
     @holders[at] = @contest.ballots[at].first_where(each => @hopeful.has(each))
-    if richest is none { continue }
+    if over_quota.is_empty() { continue }
     @values[at] = @divide(i128(@values[at]) * (now.votes[from] - now.quota), now.votes[from])
   }
 }
