@@ -12,7 +12,36 @@ type Candidate = Size where it < candidates
 type Voters = Int where 1 <= it <= 9
 type Seats = Int where 1 <= it <= 5
 
-data Line { voters: Voters, marks: List<Candidate> }
+type Rank = Size where it < 6
+
+// Mismarks are kept apart from the marks, so that most papers still rank several candidates.
+data Line {
+  voters: Voters,
+  marks: List<Candidate>,
+  skip_at: Rank? = none,
+  overvote: Overvote? = none,
+}
+
+data Overvote { at: Rank, first: Candidate, second: Candidate }
+
+// Returns the candidates who are marked at each rank.
+fn Line.ranks(self) -> List<List<Int>> {
+  var ranks: List<List<Int>> = @marks.map(mark => List.filled(1, Int(mark)))
+  if @skip_at is some(at) { ranks.insert(min(at, ranks.size), []) }
+  if @overvote is some(both) {
+    ranks.insert(min(both.at, ranks.size), [both.first, both.second])
+  }
+
+  ranks
+}
+
+fn Line.written(self) -> Text {
+  words = @ranks().map(rank => {
+    if rank.is_empty() { "-" } else { rank.map(mark => "{mark + 1}").join("=") }
+  })
+
+  "{@voters} {words.join(" ")} 0\n"
+}
 
 data Setup {
   seats: Seats = 1,
@@ -40,11 +69,7 @@ fn Setup.lot(self) -> List<Size>? {
 // Returns one ranking for each valid ballot.
 fn Setup.ballots(self, lines: [Line]) -> List<List<Int>> {
   lines.flat_map(line => {
-    var ranking = List<Int>()
-    for mark in line.marks {
-      if mark != @withdrawn { ranking.push_unique(mark) }
-    }
-
+    ranking = model.read_paper(line.ranks(), @standing().map(each => Int(each))).ranking
     List.filled(if ranking.is_empty() { 0 } else { line.voters }, ranking)
   })
 }
@@ -52,10 +77,7 @@ fn Setup.ballots(self, lines: [Line]) -> List<List<Int>> {
 fn Setup.printed_sheet(self, lines: [Line]) -> Text {
   var file = "{candidates} {@seats}\n"
   if @withdrawn is some(candidate) { file += "-{candidate + 1}\n" }
-  for line in lines {
-    file += "{line.voters} {line.marks.map(mark => "{mark + 1}").join(" ")} 0\n"
-  }
-
+  for line in lines { file += line.written() }
   file += "0\n{names.char_list().map(name => "\"{name}\"\n").join("")}\"Title\""
 
   election = blt.parse(file)
@@ -165,6 +187,19 @@ test "a tie that takes two earlier rounds to break gives the figures of each" {
   printed = read_back(setup.printed_sheet(lines))
   expect printed == setup.modeled(lines)
   expect printed.reasons.count(((round, line)) => round == 3 and line.starts_with("In round")) == 2
+}
+
+test "the sheet says how many papers had each mismark" (setup: Setup, lines: List<Line>) {
+  if setup.ballots(lines).is_empty() { return }
+  var expected = Map<Text, Int>()
+  for line in lines {
+    for label in model.read_paper(line.ranks(), setup.standing().map(each => Int(each))).labels {
+      expected.get_or_insert(label, 0) += line.voters
+    }
+  }
+
+  rows = setup.printed_sheet(lines).split_text("\n\n").list()[2].lines()
+  expect Map.of(rows, row => (copy row.cut_last(' ').0.trim(), last_figure(row))) == expected
 }
 
 test "the printed figures add up, and nobody holds less than nothing" (

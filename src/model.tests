@@ -22,6 +22,41 @@ pub data Answer {
   winners: List<Int> = [],
 }
 
+// The labels are the rows of the sheet that count this paper.
+pub data Paper { ranking: List<Int>, labels: List<Text> }
+
+// Takes the candidates who are marked at each rank.
+pub fn read_paper(ranks: [List<Int>], standing: [Int]) -> Paper {
+  overvote = ranks.find_where(rank => rank.any(mark => mark != rank[0]))
+  usable = ranks[..overvote else ranks.size]
+  marked = usable.filter_map(rank => rank.first())
+  marked_standing = marked.filter(mark => standing.has(mark))
+  var ranking = List<Int>()
+  for mark in marked_standing { ranking.push_unique(mark) }
+
+  is_valid = not ranking.is_empty()
+  last_mark = usable.find_last_where(rank => not rank.is_empty())
+  has_gap = usable[..last_mark else 0].any(rank => rank.is_empty())
+  rows: List<(Text, Bool)> = [
+    ("Ballots cast", true),
+    ("Valid ballots", is_valid),
+    ("Rejected: no candidate is marked", ranks.all(rank => rank.is_empty())),
+    (
+      "Rejected: an overvote comes before any usable preference",
+      not is_valid and overvote is not none,
+    ),
+    (
+      "Rejected: only withdrawn candidates are marked",
+      not is_valid and overvote is none and not marked.is_empty(),
+    ),
+    ("Valid, but counted only as far as an overvote", is_valid and overvote is not none),
+    ("Valid, with a skipped rank closed up", is_valid and has_gap),
+    ("Valid, with a repeated candidate ignored", marked_standing.size > ranking.size),
+  ]
+
+  Paper { ranking, labels: rows.filter(row => row.1).map(row => row.0) }
+}
+
 type Stopped {}  // The count needs a lot, and has none.
 
 type Model {
