@@ -5,6 +5,13 @@ import ./marks { Candidate }
 
 pub data BadLot { message: Text }
 
+// The lot lists everyone who's standing once, and nobody else.
+pub spec fn is_complete(lot: [Candidate], candidates: Size, withdrawn: Set<Candidate>) -> Bool {
+  (every candidate in lot { candidate < candidates }) and every candidate in 0..candidates {
+    lot.count_of(candidate) == if withdrawn.has(candidate) { 0 } else { 1 }
+  }
+}
+
 // Reads a lot that was drawn by hand, as in "3,1,2". Someone who withdrew after the draw may be
 // listed, and is left out.
 pub fn parse(text: Str, candidates: Size, withdrawn: Set<Candidate>) -> List<Candidate> {
@@ -12,8 +19,12 @@ pub fn parse(text: Str, candidates: Size, withdrawn: Set<Candidate>) -> List<Can
     every candidate in 0..candidates { result.has(candidate) == not withdrawn.has(candidate) }
   }
 
+  claim if succeeds { is_complete(result, candidates, withdrawn) }
+
   var lot = List<Candidate>()
   for word in text.split(',') {
+    invariant every candidate in lot { candidate < candidates and lot.count_of(candidate) == 1 }
+
     number = word.trim().parse_digits(10) else fail not_a_candidate(word, candidates)
     if not (1 <= number <= candidates) { fail not_a_candidate(word, candidates) }
     if lot.has(number - 1) {
@@ -39,6 +50,8 @@ fn not_a_candidate(word: Str, candidates: Size) -> BadLot {
 // Orders the candidates by the SHA-256 of "SEED,NUMBER", the lowest first, which an observer can
 // check without this program.
 pub fn from_seed(seed: Str, candidates: Size, withdrawn: Set<Candidate>) -> List<Candidate> {
+  claim is_complete(result, candidates, withdrawn)
+
   everyone: List<Candidate> = List.filled_by(candidates, candidate => candidate)
   standing = everyone.filter(candidate => not withdrawn.has(candidate))
   standing.sorted_by(candidate => sha256.sha256("{seed},{candidate + 1}"))

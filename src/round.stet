@@ -11,6 +11,8 @@ pub spec fn Tally.accounts_for(self, total: Int) -> Bool {
   @votes.sum() + @exhausted + @lost == total
 }
 
+pub spec fn votes_of(votes: [Int], candidate: Int) -> Int { votes.get(candidate) else 0 }
+
 pub data Round { tally: Tally, quota: Int = 0, transfer: Transfer = :first_preferences }
 
 // How the votes came to be where a round has them.

@@ -1,6 +1,7 @@
 // Picks the candidate with the fewest or the most votes, and records how any tie was broken.
 import ./marks { Candidate }
 import ./round { Round }
+import ./tie_rules { are_level, is_at_least_as, sharing_extreme }
 
 pub table TieRule | description: Str {
   backward        | "by earlier rounds, the latest first, and then by lot"
@@ -29,13 +30,6 @@ pub fn Tie.left(self) -> [Candidate] {
   if @comparisons.last() is some(last) { last.left } else { @tied }
 }
 
-pub spec fn is_at_least_as(extreme: Extreme, votes: Int, rival_votes: Int) -> Bool {
-  match extreme {
-    :fewest => votes <= rival_votes
-    :most => votes >= rival_votes
-  }
-}
-
 // Returns all of the candidates who share the fewest or the most votes.
 pub fn with_extreme(among: [Candidate], extreme: Extreme, votes: [Int]) -> List<Candidate> {
   require not among.is_empty()
@@ -45,6 +39,8 @@ pub fn with_extreme(among: [Candidate], extreme: Extreme, votes: [Int]) -> List<
   claim every candidate in result {
     every rival in among { is_at_least_as(extreme, votes[candidate], votes[rival]) }
   }
+
+  claim result == sharing_extreme(among, extreme, votes)
 
   found = match extreme {
     :fewest => among.min_by(candidate => votes[candidate])
@@ -68,6 +64,18 @@ pub fn TieBreaker.choose(self, among: [Candidate], extreme: Extreme, rounds: [Ro
     }
   }
 
+  claim if succeeds { tie_rules.is_explained(result, self, among, extreme, rounds) }
+  claim if fails NeedsLot { extreme: wanted, tie: open } {
+    wanted == extreme and tie_rules.needs_a_lot(open, self, among, extreme, rounds)
+  }
+
+  // Whatever the reason says, no rival is passed over who had the better case.
+  claim if succeeds {
+    every rival in among {
+      not tie_rules.outranks(rival, result.candidate, @rule, extreme, rounds)
+    }
+  }
+
   current = rounds.size - 1
   tied = with_extreme(among, extreme, rounds[current].tally.votes)
   if tied is [only] { return Choice { candidate: only } }
@@ -88,9 +96,31 @@ fn compare_earlier_rounds(
   require not tied.is_empty()
 
   claim every candidate in result.left() { tied.has(candidate) }
+  claim result.tied == tied and tie_rules.follows_rule(result, rule, extreme, earlier)
+  claim every candidate in result.left() {
+    every rival in tied {
+      not tie_rules.outranks_earlier(rival, candidate, rule, extreme, earlier)
+    }
+  }
 
   var tie = Tie { tied, comparisons: [] }
   for step in 0..earlier.size {
+    invariant tie.tied == tied and not tie.left().is_empty()
+    invariant every candidate in tie.left() { tied.has(candidate) }
+    invariant tie_rules.cites_rightly(tie, rule, extreme, earlier)
+    invariant every at, seen in earlier {
+      if (rule == :forward and at < step) or (rule == :backward and at >= earlier.size - step) {
+        are_level(tie.left(), seen.tally.votes)
+      }
+    }
+
+    invariant every candidate in tie.left() {
+      every rival in tied {
+        tie.left().has(rival)
+          or tie_rules.outranks_earlier(candidate, rival, rule, extreme, earlier)
+      }
+    }
+
     round = match rule {
       :backward => earlier.size - 1 - step
       :forward => step
@@ -107,6 +137,7 @@ fn compare_earlier_rounds(
 // The lot treats its favorite as having the most votes.
 fn draw(tied: [Candidate], extreme: Extreme, lot: [Candidate]) -> Candidate {
   claim tied.has(result)
+  claim tie_rules.is_drawn(result, tied, extreme, lot)
 
   drawn = match extreme {
     :fewest => lot.last_where(candidate => tied.has(candidate))
