@@ -1,8 +1,9 @@
 // The record of a count, and the decisions that are the same under every method: who's elected,
 // who's eliminated and when it's over. A method only moves the votes, and adds a round each time.
+import ./decision_rules { is_justified, listed, over_quota, statuses_after }
 import ./marks { Candidate }
-import ./round { Round }
-import ./ties { Choice, TieBreaker, with_extreme }
+import ./round { Round, votes_of }
+import ./ties { Choice, NeedsLot, TieBreaker, with_extreme }
 
 pub type Status = continuing | elected | eliminated | withdrawn
 
@@ -25,11 +26,31 @@ pub type Count {
   pub readonly rounds: List<Round> = [],
   pub readonly decisions: List<Decision> = [],
   pub readonly breaker: TieBreaker,
+  pub readonly first_statuses: ProofOnly<List<Status>>,
 }
   claim every round in @rounds { round.tally.accounts_for(@total) }
   // There are never too many winners, and always enough candidates left to fill the seats.
   claim how_many(@statuses, :elected) <= @seats_to_fill
   claim how_many(@statuses, :elected) + how_many(@statuses, :continuing) >= @seats_to_fill
+  // Only a recorded decision changes a status, and each was right when it was made.
+  claim @statuses == statuses_after(@first_statuses, @decisions)
+  claim every at, decision in @decisions {
+    decision.round < @rounds.size
+      and is_justified(
+        decision,
+        statuses_after(@first_statuses, @decisions[..at]),
+        @seats_to_fill,
+        @breaker,
+        @rounds[..decision.round + 1],
+      )
+  }
+  // Nobody wins without having held a quota, unless nobody is left who could take their seat.
+  claim every candidate, status in @statuses {
+    if status == :elected {
+      (any round in @rounds { votes_of(round.tally.votes, candidate) >= round.quota })
+        or how_many(@statuses, :elected) + how_many(@statuses, :continuing) == @seats_to_fill
+    }
+  }
 
 pub fn how_many(statuses: [Status], wanted: Status) -> Int {
   statuses.count(status => status == wanted)
@@ -44,7 +65,7 @@ pub fn Count.new(
   require not statuses.has(:elected)
 
   seats_to_fill = min(seats, how_many(statuses, :continuing))
-  Count { total, seats, seats_to_fill, statuses, breaker }
+  Count { total, seats, seats_to_fill, first_statuses: proof_only(statuses), statuses, breaker }
 }
 
 pub fn Count.vacancies(self) -> Int { @seats_to_fill - how_many(@statuses, :elected) }
@@ -58,6 +79,8 @@ pub fn Count.with_status(self, wanted: Status) -> List<Candidate> {
   claim every candidate in 0..@statuses.size {
     if @statuses[candidate] == wanted { result.has(candidate) }
   }
+
+  claim result == listed(@statuses, wanted)
 
   var found = List<Candidate>()
   for candidate, status in @statuses {
@@ -79,6 +102,7 @@ pub fn Count.add_round(edit self, take round: Round) {
 
   claim if succeeds { @vacancies() == 0 or @can_eliminate() }
   claim if @breaker.lot is not none { succeeds }
+  claim if fails NeedsLot(needs_lot) { @is_stopped_by(needs_lot) }
 
   @rounds.push(round)
   @elect_with_quota()
@@ -87,16 +111,16 @@ pub fn Count.add_round(edit self, take round: Round) {
 
 // There are more candidates than seats for them, and none of them has reached the quota.
 pub spec fn Count.can_eliminate(self) -> Bool {
-  how_many(@statuses, :continuing) > @vacancies() and @nobody_has_quota()
+  0 < @vacancies() < how_many(@statuses, :continuing) and @nobody_has_quota()
 }
 
 spec fn Count.nobody_has_quota(self) -> Bool {
-  round = @rounds.last() else return false
-  every candidate in 0..@statuses.size {
-    if @statuses[candidate] == :continuing {
-      (round.tally.votes.get(candidate) else 0) < round.quota
-    }
-  }
+  @rounds.last() is some(round) and decision_rules.nobody_has_quota(@statuses, round)
+}
+
+// The next decision hangs on this tie, which only a lot can break.
+pub spec fn Count.is_stopped_by(self, needs_lot: NeedsLot) -> Bool {
+  decision_rules.is_stopped_by(needs_lot, @statuses, @seats_to_fill, @breaker, @rounds)
 }
 
 // Elects the highest first. Rounding can lift more candidates to the quota than there are seats,
@@ -106,6 +130,7 @@ fn Count.elect_with_quota(edit self) {
 
   claim if succeeds { @vacancies() == 0 or @nobody_has_quota() }
   claim if @breaker.lot is not none { succeeds }
+  claim if fails NeedsLot(needs_lot) { @is_stopped_by(needs_lot) }
 
   while @vacancies() > 0 {
     leaders = with_extreme(@with_status(:continuing), :most, @latest().tally.votes)
@@ -116,25 +141,41 @@ fn Count.elect_with_quota(edit self) {
       @breaker.choose(leaders, :most, @rounds)
     }
 
-    @statuses[choice.candidate] = :elected
-    @record(:elect_with_quota, choice)
+    @decide(:elect_with_quota, choice)
   }
 }
 
 fn Count.elect_to_last_seats(edit self) {
+  proved require how_many(@statuses, :continuing) == @vacancies()
+
   claim @vacancies() == 0
 
   while @vacancies() > 0 {
+    invariant how_many(@statuses, :continuing) == @vacancies()
+
     leaders = with_extreme(@with_status(:continuing), :most, @latest().tally.votes)
-    @statuses[leaders[0]] = :elected
-    @record(:elect_to_last_seats, Choice { candidate: leaders[0] })
+    @decide(:elect_to_last_seats, Choice { candidate: leaders[0] })
   }
+}
+
+// Returns the winners who hold more than a quota.
+pub fn Count.winners_over_quota(self) -> List<Candidate> {
+  require not @rounds.is_empty()
+
+  claim result == over_quota(@statuses, @rounds[@rounds.size - 1])
+
+  round = @latest()
+  @with_status(:elected).filter(winner => round.tally.votes[winner] > round.quota)
 }
 
 // Picks which of these winners has their surplus passed on next.
 pub fn Count.choose_largest_surplus(edit self, winners: [Candidate]) -> Candidate {
+  proved require @can_eliminate(), winners == over_quota(@statuses, @rounds[@rounds.size - 1])
+
+  claim if fails NeedsLot(needs_lot) { @is_stopped_by(needs_lot) }
+
   choice = @breaker.choose(winners, :most, @rounds)
-  @record(:pass_surplus, choice)
+  @decide(:pass_surplus, choice)
   choice.candidate
 }
 
@@ -151,12 +192,23 @@ pub fn Count.eliminate_lowest(edit self) -> Candidate {
       }
   }
 
+  claim if fails NeedsLot(needs_lot) { @is_stopped_by(needs_lot) }
+
   choice = @breaker.choose(@with_status(:continuing), :fewest, @rounds)
-  @statuses[choice.candidate] = :eliminated
-  @record(:eliminate, choice)
+  @decide(:eliminate, choice)
   choice.candidate
 }
 
-fn Count.record(edit self, action: Action, choice: Choice) {
+fn Count.decide(edit self, action: Action, choice: Choice) {
+  proved require not @rounds.is_empty()
+  proved require is_justified(
+    Decision { round: @rounds.size - 1, action, choice },
+    @statuses,
+    @seats_to_fill,
+    @breaker,
+    @rounds,
+  )
+
+  if action.status is some(status) { @statuses[choice.candidate] = status }
   @decisions.push(Decision { round: @rounds.size - 1, action, choice })
 }

@@ -5,6 +5,7 @@ import ./count { Count, Status }
 import ./marks { Candidate }
 import ./precision { Precision }
 import ./round { Revaluation, Round, Surplus, Tally, Transfer }
+import ./ties { NeedsLot }
 
 // Adds rounds to a new count until its seats are filled.
 pub fn run(edit count: Count, ballots: Ballots, precision: Precision) {
@@ -12,6 +13,7 @@ pub fn run(edit count: Count, ballots: Ballots, precision: Precision) {
 
   claim if succeeds { count.vacancies() == 0 }
   claim if count.breaker.lot is not none { succeeds }
+  claim if fails NeedsLot(needs_lot) { count.is_stopped_by(needs_lot) }
 
   quota = (ballots.total / (count.seats + 1) + 1) * precision.one_vote()
   var piles = Piles.new(ballots, count.statuses, precision.one_vote())
@@ -20,8 +22,7 @@ pub fn run(edit count: Count, ballots: Ballots, precision: Precision) {
     // No move changes the total, which is why every round adds up.
     invariant piles.total() == count.total
 
-    over_quota =
-      count.with_status(:elected).filter(winner => count.latest().tally.votes[winner] > quota)
+    over_quota = count.winners_over_quota()
     transfer: Transfer = if over_quota.is_empty() {
       loser = count.eliminate_lowest()
       piles.move_on(loser, count.statuses)

@@ -5,6 +5,7 @@ import ./count { Count, Status }
 import ./marks { Candidate }
 import ./precision { Precision }
 import ./round { Round, Settling, Tally }
+import ./ties { NeedsLot }
 
 // Adds rounds to a new count until its seats are filled.
 pub fn run(edit count: Count, ballots: Ballots, precision: Precision) {
@@ -12,6 +13,7 @@ pub fn run(edit count: Count, ballots: Ballots, precision: Precision) {
 
   claim if succeeds { count.vacancies() == 0 }
   claim if count.breaker.lot is not none { succeeds }
+  claim if fails NeedsLot(needs_lot) { count.is_stopped_by(needs_lot) }
   claim every round in count.rounds[(old count.rounds).size..] { round.tally.lost == 0 }
 
   var keep = List.filled(count.statuses.size, precision.one_vote())

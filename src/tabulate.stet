@@ -31,6 +31,13 @@ pub fn tabulate(election: Election, rules: Rules) -> Outcome {
   }
 
   claim if rules.breaker.lot is not none { result.needs_lot is none }
+  claim if result.needs_lot is some(needs_lot) { result.count.is_stopped_by(needs_lot) }
+
+  // Count's own claims are about this election and these rules.
+  claim result.count.breaker == rules.breaker
+  claim result.count.seats == election.seats
+  claim result.count.seats_to_fill == min(election.seats, standing(election))
+  claim result.count.first_statuses == first_statuses(election)
 
   total = election.ballots.total * rules.precision.one_vote()
   var count = Count.new(total, election.seats, first_statuses(election), rules.breaker)
@@ -50,6 +57,10 @@ spec fn standing(election: Election) -> Int {
 
 pub fn first_statuses(election: Election) -> List<Status> {
   claim how_many(result, :continuing) == standing(election)
+  claim result.size == election.names.size
+  claim every candidate, status in result {
+    status == if election.withdrawn.has(candidate) { :withdrawn } else { :continuing }
+  }
 
   List.filled_by(election.names.size, candidate => {
     if election.withdrawn.has(candidate) { Status.withdrawn } else { Status.continuing }

@@ -1,0 +1,106 @@
+// When a candidate may be elected or eliminated, or have their surplus passed on, as README.md
+// gives it. These rules are only for claims, and never run.
+import ./count { Decision, Status }
+import ./marks { Candidate }
+import ./round { Round, votes_of }
+import ./tie_rules { is_explained, is_extreme, needs_a_lot, sharing_extreme }
+import ./ties { NeedsLot, TieBreaker }
+
+// Replays the decisions, as the sheet does.
+pub spec fn statuses_after(first: [Status], decisions: [Decision]) -> [Status] {
+  claim result.size == first.size
+
+  last = decisions.last() else return first
+  before = statuses_after(first, decisions[..decisions.size - 1])
+  status = last.action.status else return before
+  if last.choice.candidate < before.size {
+    before.with_item_at(last.choice.candidate, status)
+  } else {
+    before
+  }
+}
+
+// Lists the candidates who have a status, in the order of their numbers.
+pub spec fn listed(statuses: [Status], wanted: Status) -> [Candidate] {
+  claim every candidate in result { candidate < statuses.size and statuses[candidate] == wanted }
+
+  last = statuses.last() else return []
+  before = listed(statuses[..statuses.size - 1], wanted)
+  if last == wanted and Candidate.of(statuses.size - 1) is some(candidate) {
+    before + [candidate]
+  } else {
+    before
+  }
+}
+
+pub spec fn over_quota(statuses: [Status], round: Round) -> [Candidate] {
+  listed(statuses, :elected).filter(winner => votes_of(round.tally.votes, winner) > round.quota)
+}
+
+pub spec fn nobody_has_quota(statuses: [Status], round: Round) -> Bool {
+  every candidate in 0..statuses.size {
+    if statuses[candidate] == :continuing { votes_of(round.tally.votes, candidate) < round.quota }
+  }
+}
+
+// The statuses are those just before the decision, and the last of the rounds is its own.
+pub spec fn is_justified(
+  decision: Decision,
+  statuses: [Status],
+  seats_to_fill: Int,
+  breaker: TieBreaker,
+  rounds: [Round],
+) -> Bool {
+  opaque
+
+  round = rounds.last() else return false
+  choice = decision.choice
+  continuing = listed(statuses, :continuing)
+  vacancies = seats_to_fill - statuses.count(status => status == :elected)
+  is_contested = statuses.count(status => status == :continuing) > vacancies
+  leaders = sharing_extreme(continuing, :most, round.tally.votes)
+  vacancies > 0 and match decision.action {
+    :elect_with_quota => leaders.has(choice.candidate)
+      and votes_of(round.tally.votes, choice.candidate) >= round.quota
+      and if leaders.size <= vacancies {
+        choice.tie is none
+      } else {
+        is_explained(choice, breaker, leaders, :most, rounds)
+      }
+    :elect_to_last_seats =>
+      continuing.has(choice.candidate) and not is_contested and choice.tie is none
+    :pass_surplus => nobody_has_quota(statuses, round)
+      and is_explained(choice, breaker, over_quota(statuses, round), :most, rounds)
+    :eliminate => continuing.has(choice.candidate)
+      and is_contested
+      and nobody_has_quota(statuses, round)
+      and is_explained(choice, breaker, continuing, :fewest, rounds)
+  }
+}
+
+// The tie is over the last seats, the next surplus or the next elimination.
+pub spec fn is_stopped_by(
+  needs_lot: NeedsLot,
+  statuses: [Status],
+  seats_to_fill: Int,
+  breaker: TieBreaker,
+  rounds: [Round],
+) -> Bool {
+  opaque
+
+  round = rounds.last() else return false
+  continuing = listed(statuses, :continuing)
+  vacancies = seats_to_fill - statuses.count(status => status == :elected)
+  leaders = sharing_extreme(continuing, :most, round.tally.votes)
+  is_tie_among = if not nobody_has_quota(statuses, round) {
+    needs_lot.extreme == :most
+      and leaders.size > vacancies
+      and needs_a_lot(needs_lot.tie, breaker, leaders, :most, rounds)
+  } else if needs_lot.extreme == :most {
+    needs_a_lot(needs_lot.tie, breaker, over_quota(statuses, round), :most, rounds)
+  } else {
+    needs_a_lot(needs_lot.tie, breaker, continuing, :fewest, rounds)
+  }
+
+  0 < vacancies < statuses.count(status => status == :continuing) and is_tie_among
+}
