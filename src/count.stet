@@ -100,6 +100,7 @@ pub fn Count.latest(self) -> read Round {
 pub fn Count.add_round(edit self, take round: Round) {
   proved require round.tally.accounts_for(@total)
 
+  claim @rounds == old @rounds + [round]
   claim if succeeds { @vacancies() == 0 or @can_eliminate() }
   claim if @breaker.lot is not none { succeeds }
   claim if fails NeedsLot(needs_lot) { @is_stopped_by(needs_lot) }

@@ -9,11 +9,12 @@ import ./ties { NeedsLot }
 
 // Adds rounds to a new count until its seats are filled.
 pub fn run(edit count: Count, ballots: Ballots, precision: Precision) {
-  proved require count.total == ballots.total * precision.one_vote()
+  proved require count.total == ballots.total * precision.one_vote(), count.rounds.is_empty()
 
   claim if succeeds { count.vacancies() == 0 }
   claim if count.breaker.lot is not none { succeeds }
   claim if fails NeedsLot(needs_lot) { count.is_stopped_by(needs_lot) }
+  claim every round in count.rounds { is_quota(round.quota, ballots.total, count.seats, precision) }
 
   quota = (ballots.total / (count.seats + 1) + 1) * precision.one_vote()
   var piles = Piles.new(ballots, count.statuses, precision.one_vote())
@@ -36,6 +37,13 @@ pub fn run(edit count: Count, ballots: Ballots, precision: Precision) {
 
     count.add_round(Round { tally: piles.tally(), quota, transfer })
   }
+}
+
+// The quota is the fewest whole votes that can't be held by more candidates than there are seats.
+pub spec fn is_quota(quota: Int, valid_ballots: Int, seats: Size, precision: Precision) -> Bool {
+  one_vote = precision.one_vote()
+  votes = quota / one_vote
+  quota == votes * one_vote and (votes - 1) * (seats + 1) <= valid_ballots < votes * (seats + 1)
 }
 
 // Ballots that have the same ranking always move together. They have no holder once they're

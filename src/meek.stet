@@ -9,12 +9,13 @@ import ./ties { NeedsLot }
 
 // Adds rounds to a new count until its seats are filled.
 pub fn run(edit count: Count, ballots: Ballots, precision: Precision) {
-  proved require count.total == ballots.total * precision.one_vote()
+  proved require count.total == ballots.total * precision.one_vote(), count.rounds.is_empty()
 
   claim if succeeds { count.vacancies() == 0 }
   claim if count.breaker.lot is not none { succeeds }
   claim if fails NeedsLot(needs_lot) { count.is_stopped_by(needs_lot) }
-  claim every round in count.rounds[(old count.rounds).size..] { round.tally.lost == 0 }
+  claim every round in count.rounds { round.tally.lost == 0 }
+  claim every round in count.rounds { is_quota(round.quota, round.tally.votes.sum(), count.seats) }
 
   var keep = List.filled(count.statuses.size, precision.one_vote())
   first = settle(edit keep, count, ballots, precision, none)
@@ -27,6 +28,11 @@ pub fn run(edit count: Count, ballots: Ballots, precision: Precision) {
     vacancies_when_settled = count.vacancies()
     count.add_round(settle(edit keep, count, ballots, precision, loser))
   }
+}
+
+// The quota is the least amount that can't be held by more candidates than there are seats.
+pub spec fn is_quota(quota: Int, held: Int, seats: Size) -> Bool {
+  (quota - 1) * (seats + 1) <= held < quota * (seats + 1)
 }
 
 // Lowers the fractions that the winners keep, until another adjustment would change none of them.
@@ -42,6 +48,7 @@ fn settle(
 
   claim result.tally.accounts_for(ballots.total * precision.one_vote())
   claim result.tally.lost == 0
+  claim is_quota(result.quota, result.tally.votes.sum(), count.seats)
   claim terminates
 
   paths = paths_of(ballots, count.statuses)
@@ -95,6 +102,7 @@ fn lower_fractions(
 // cheap. Returns how many ballots take each path.
 fn paths_of(ballots: Ballots, statuses: [Status]) -> Map<List<Candidate>, Int> {
   claim result.values().sum() == ballots.total
+  claim every _, size in result { size >= 0 }
 
   var paths = Map<List<Candidate>, Int>(), path = List<Candidate>()
   for at, bundle in ballots.bundles {
@@ -114,8 +122,11 @@ fn paths_of(ballots: Ballots, statuses: [Status]) -> Map<List<Candidate>, Int> {
 
 // What a candidate keeps is rounded, and exactly the rest moves on, so no fraction is ever lost.
 fn distribute(paths: Map<List<Candidate>, Int>, keep: [Int], precision: Precision) -> Tally {
+  proved require every _, ballots in paths { ballots >= 0 }
+
   claim result.accounts_for(paths.values().sum() * precision.one_vote())
   claim result.lost == 0
+  claim result.is_never_negative()
 
   one_vote = precision.one_vote()
   var tally = Tally { votes: List.filled(keep.size, 0) }

@@ -16,6 +16,7 @@ pub data Precision { places: Places, rounding: Rounding }
 // Returns the number of units in one vote.
 pub fn Precision.one_vote(self) -> Int {
   claim result >= 1
+  claim result == 10.power(@places)
 
   10.pow(@places)
 }

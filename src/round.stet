@@ -11,6 +11,10 @@ pub spec fn Tally.accounts_for(self, total: Int) -> Bool {
   @votes.sum() + @exhausted + @lost == total
 }
 
+pub spec fn Tally.is_never_negative(self) -> Bool {
+  @exhausted >= 0 and every held in @votes { held >= 0 }
+}
+
 pub spec fn votes_of(votes: [Int], candidate: Int) -> Int { votes.get(candidate) else 0 }
 
 pub data Round { tally: Tally, quota: Int = 0, transfer: Transfer = :first_preferences }

@@ -33,6 +33,14 @@ pub fn tabulate(election: Election, rules: Rules) -> Outcome {
   claim if rules.breaker.lot is not none { result.needs_lot is none }
   claim if result.needs_lot is some(needs_lot) { result.count.is_stopped_by(needs_lot) }
 
+  claim every round in result.count.rounds {
+    match rules.method {
+      :gregory =>
+        gregory.is_quota(round.quota, election.ballots.total, election.seats, rules.precision)
+      :meek => meek.is_quota(round.quota, round.tally.votes.sum(), election.seats)
+    }
+  }
+
   // Count's own claims are about this election and these rules.
   claim result.count.breaker == rules.breaker
   claim result.count.seats == election.seats
