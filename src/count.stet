@@ -1,8 +1,8 @@
 // The record of a count, and the decisions that are the same under every method: who's elected,
 // who's eliminated and when it's over. A method only moves the votes, and adds a round each time.
-import ./decision_rules { is_justified, listed, over_quota, statuses_after }
+import ./decision_rules { is_justified, listed, only_elects, over_quota, statuses_after }
 import ./marks { Candidate }
-import ./round { Round, votes_of }
+import ./round { Round, Transfer, votes_of }
 import ./ties { Choice, NeedsLot, TieBreaker, with_extreme }
 
 pub type Status = continuing | elected | eliminated | withdrawn
@@ -43,6 +43,10 @@ pub type Count {
         @breaker,
         @rounds[..decision.round + 1],
       )
+  }
+  claim every at, round in @rounds {
+    round.statuses
+      == statuses_after(@first_statuses, @decisions.filter(decision => decision.round < at))
   }
   // Nobody wins without having held a quota, unless nobody is left who could take their seat.
   claim every candidate, status in @statuses {
@@ -99,8 +103,12 @@ pub fn Count.latest(self) -> read Round {
 // Records a round, and elects everyone whom its figures elect.
 pub fn Count.add_round(edit self, take round: Round) {
   proved require round.tally.accounts_for(@total)
+  proved require round.statuses == @statuses, @calls_for(round.transfer)
 
+  claim terminates
   claim @rounds == old @rounds + [round]
+  claim only_elects(old @statuses, @statuses)
+  claim how_many(@statuses, :continuing) <= how_many(old @statuses, :continuing)
   claim if succeeds { @vacancies() == 0 or @can_eliminate() }
   claim if @breaker.lot is not none { succeeds }
   claim if fails NeedsLot(needs_lot) { @is_stopped_by(needs_lot) }
@@ -108,6 +116,27 @@ pub fn Count.add_round(edit self, take round: Round) {
   @rounds.push(round)
   @elect_with_quota()
   if how_many(@statuses, :continuing) == @vacancies() { @elect_to_last_seats() }
+}
+
+// The transfer carries out the decision that has just been made.
+pub spec fn Count.calls_for(self, transfer: Transfer) -> Bool {
+  match transfer {
+    :first_preferences => @rounds.is_empty()
+    :elimination(loser) => @has_just_decided(:eliminate, loser)
+    :surplus(surplus) => @has_just_decided(:pass_surplus, surplus.winner)
+    :settling(settling) => match settling.eliminated {
+      some(loser) => @has_just_decided(:eliminate, loser)
+      none => @rounds.last() is some(round)
+        and how_many(round.statuses, :elected) < how_many(@statuses, :elected)
+    }
+  }
+}
+
+pub spec fn Count.has_just_decided(self, action: Action, candidate: Candidate) -> Bool {
+  @decisions.last() is some(decision)
+    and decision.round == @rounds.size - 1
+    and decision.action == action
+    and decision.choice.candidate == candidate
 }
 
 // There are more candidates than seats for them, and none of them has reached the quota.
@@ -129,11 +158,16 @@ pub spec fn Count.is_stopped_by(self, needs_lot: NeedsLot) -> Bool {
 fn Count.elect_with_quota(edit self) {
   require not @rounds.is_empty()
 
+  claim terminates
+  claim only_elects(old @statuses, @statuses)
+  claim how_many(@statuses, :continuing) <= how_many(old @statuses, :continuing)
   claim if succeeds { @vacancies() == 0 or @nobody_has_quota() }
   claim if @breaker.lot is not none { succeeds }
   claim if fails NeedsLot(needs_lot) { @is_stopped_by(needs_lot) }
 
   while @vacancies() > 0 {
+    decreases @vacancies()
+
     leaders = with_extreme(@with_status(:continuing), :most, @latest().tally.votes)
     if @latest().tally.votes[leaders[0]] < @latest().quota { return }
     choice = if leaders.size <= @vacancies() {
@@ -149,10 +183,13 @@ fn Count.elect_with_quota(edit self) {
 fn Count.elect_to_last_seats(edit self) {
   proved require how_many(@statuses, :continuing) == @vacancies()
 
+  claim terminates
+  claim only_elects(old @statuses, @statuses)
   claim @vacancies() == 0
 
   while @vacancies() > 0 {
     invariant how_many(@statuses, :continuing) == @vacancies()
+    decreases @vacancies()
 
     leaders = with_extreme(@with_status(:continuing), :most, @latest().tally.votes)
     @decide(:elect_to_last_seats, Choice { candidate: leaders[0] })
@@ -173,6 +210,11 @@ pub fn Count.winners_over_quota(self) -> List<Candidate> {
 pub fn Count.choose_largest_surplus(edit self, winners: [Candidate]) -> Candidate {
   proved require @can_eliminate(), winners == over_quota(@statuses, @rounds[@rounds.size - 1])
 
+  claim @statuses == old @statuses
+  claim if succeeds {
+    winners.has(result) and @has_just_decided(:pass_surplus, result)
+  }
+
   claim if fails NeedsLot(needs_lot) { @is_stopped_by(needs_lot) }
 
   choice = @breaker.choose(winners, :most, @rounds)
@@ -191,6 +233,11 @@ pub fn Count.eliminate_lowest(edit self) -> Candidate {
       and every rival in 0..@statuses.size {
         if @statuses[rival] == :continuing { votes[result] <= votes[rival] }
       }
+  }
+
+  claim if succeeds {
+    @statuses == (old @statuses).with_item_at(result, :eliminated)
+      and @has_just_decided(:eliminate, result)
   }
 
   claim if fails NeedsLot(needs_lot) { @is_stopped_by(needs_lot) }

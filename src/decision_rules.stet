@@ -20,6 +20,12 @@ pub spec fn statuses_after(first: [Status], decisions: [Decision]) -> [Status] {
   }
 }
 
+pub spec fn only_elects(before: [Status], after: [Status]) -> Bool {
+  after.size == before.size and every candidate, status in before {
+    after[candidate] == status or (status == :continuing and after[candidate] == :elected)
+  }
+}
+
 // Lists the candidates who have a status, in the order of their numbers.
 pub spec fn listed(statuses: [Status], wanted: Status) -> [Candidate] {
   claim every candidate in result { candidate < statuses.size and statuses[candidate] == wanted }

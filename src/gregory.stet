@@ -1,46 +1,50 @@
 // The weighted inclusive Gregory method, as in Scottish council elections. The quota is fixed, and
 // a surplus is passed on by moving all of the winner's ballots, each at a share of its own value.
 import ./ballots { Ballots }
-import ./count { Count, Status }
+import ./count { Count, Status, how_many }
 import ./marks { Candidate }
 import ./precision { Precision }
 import ./round { Revaluation, Round, Surplus, Tally, Transfer }
 import ./ties { NeedsLot }
+import ./vote_rules { first_continuing }
 
 // Adds rounds to a new count until its seats are filled.
 pub fn run(edit count: Count, ballots: Ballots, precision: Precision) {
   proved require count.total == ballots.total * precision.one_vote(), count.rounds.is_empty()
 
+  claim terminates
   claim if succeeds { count.vacancies() == 0 }
   claim if count.breaker.lot is not none { succeeds }
   claim if fails NeedsLot(needs_lot) { count.is_stopped_by(needs_lot) }
   claim every round in count.rounds { is_quota(round.quota, ballots.total, count.seats, precision) }
 
-  quota = (ballots.total / (count.seats + 1) + 1) * precision.one_vote()
+  quota = quota_for(ballots.total, count.seats, precision)
   var piles = Piles.new(ballots, count.statuses, precision.one_vote())
-  count.add_round(Round { tally: piles.tally(), quota, transfer: :first_preferences })
+  count.add_round(piles.round(quota, :first_preferences, count.statuses))
   while count.vacancies() > 0 {
     // No move changes the total, which is why every round adds up.
     invariant piles.total() == count.total
+    invariant count.rounds.last() is some(round)
+      and round.quota == quota
+      and piles.are_counted_in(round.tally)
+    invariant piles.keep_only_quotas(count.statuses, quota)
+    decreases piles.moves_left(count.statuses)
 
-    over_quota = count.winners_over_quota()
-    transfer: Transfer = if over_quota.is_empty() {
-      loser = count.eliminate_lowest()
-      piles.move_on(loser, count.statuses)
-      :elimination(loser)
-    } else {
-      winner = count.choose_largest_surplus(over_quota)
-      surplus = piles.keep_quota(winner, quota, precision)
-      piles.move_on(winner, count.statuses)
-      :surplus(surplus)
-    }
-
-    count.add_round(Round { tally: piles.tally(), quota, transfer })
+    transfer = piles.make_next_move(edit count, quota, precision)
+    count.add_round(piles.round(quota, transfer, count.statuses))
   }
+}
+
+fn quota_for(valid_ballots: Size, seats: Size, precision: Precision) -> Int {
+  claim result >= 1 and is_quota(result, valid_ballots, seats, precision)
+
+  (valid_ballots / (seats + 1) + 1) * precision.one_vote()
 }
 
 // The quota is the fewest whole votes that can't be held by more candidates than there are seats.
 pub spec fn is_quota(quota: Int, valid_ballots: Int, seats: Size, precision: Precision) -> Bool {
+  opaque
+
   one_vote = precision.one_vote()
   votes = quota / one_vote
   quota == votes * one_vote and (votes - 1) * (seats + 1) <= valid_ballots < votes * (seats + 1)
@@ -54,7 +58,7 @@ fn Parcel.worth(self) -> Int { @size * @value }
 
 spec fn worth_of(parcels: [Parcel]) -> Int { parcels.sum(parcel => parcel.size * parcel.value) }
 
-spec fn worth_held(parcels: [Parcel], holder: Candidate) -> Int {
+spec fn worth_held(parcels: [Parcel], holder: Candidate?) -> Int {
   parcels.sum(parcel => if parcel.holder == holder { parcel.size * parcel.value } else { 0 })
 }
 
@@ -70,7 +74,27 @@ type Piles {
 
 spec fn Piles.total(self) -> Int { worth_of(@parcels) + @kept.sum() + @lost }
 
+spec fn Piles.are_counted_in(self, tally: Tally) -> Bool {
+  tally.votes.size == @kept.size
+    and tally.exhausted == worth_held(@parcels, none)
+    and every candidate, kept in @kept {
+      tally.votes[candidate] == kept + worth_held(@parcels, candidate)
+    }
+}
+
+// Only a winner keeps anything. It's a quota, and then they hold no ballots.
+spec fn Piles.keep_only_quotas(self, statuses: [Status], quota: Int) -> Bool {
+  @kept.size == statuses.size and every candidate, kept in @kept {
+    kept == 0
+      or (kept == quota
+        and statuses[candidate] == :elected
+        and every parcel in @parcels { parcel.holder != candidate })
+  }
+}
+
 fn next_preference(ranking: [Candidate], statuses: [Status]) -> Candidate? {
+  claim result == first_continuing(ranking, statuses)
+
   ranking.first_where(candidate => statuses[candidate] == :continuing)
 }
 
@@ -87,12 +111,64 @@ fn Piles.new(ballots: Ballots, statuses: [Status], one_vote: Int) -> Piles {
   Piles { parcels, kept: List.filled(statuses.size, 0) }
 }
 
+// Each move eliminates someone, or passes on a surplus that hadn't moved before.
+spec fn Piles.moves_left(self, statuses: [Status]) -> Int {
+  how_many(statuses, :continuing) + @kept.count(kept => kept == 0)
+}
+
+// Passes on the largest surplus, or if there's none, the ballots of the lowest candidate.
+fn Piles.make_next_move(
+  edit self,
+  edit count: Count,
+  quota: Int,
+  precision: Precision,
+) -> Transfer {
+  proved require count.can_eliminate(), quota >= 1, @keep_only_quotas(count.statuses, quota)
+  proved require count.rounds.last() is some(round)
+    and round.quota == quota
+    and @are_counted_in(round.tally)
+
+  claim if count.breaker.lot is not none { succeeds }
+  claim if fails NeedsLot(needs_lot) { count.is_stopped_by(needs_lot) }
+  claim if succeeds { count.calls_for(result) }
+  claim @total() == old @total()
+  claim @keep_only_quotas(count.statuses, quota)
+  claim if succeeds {
+    @moves_left(count.statuses) < (old self).moves_left(old count.statuses)
+  }
+
+  over_quota = count.winners_over_quota()
+  if over_quota.is_empty() {
+    loser = count.eliminate_lowest()
+    @move_on(loser, count.statuses)
+    return :elimination(loser)
+  }
+
+  winner = count.choose_largest_surplus(over_quota)
+  proof holds_nothing(@parcels, winner)
+  prove @kept[winner] == 0
+  surplus = @keep_quota(winner, quota, precision)
+  @move_on(winner, count.statuses)
+  :surplus(surplus)
+}
+
+proof fn holds_nothing(parcels: [Parcel], holder: Candidate) {
+  claim if parcels.all(parcel => parcel.holder != holder) { worth_held(parcels, holder) == 0 }
+}
+
+fn Piles.round(self, quota: Int, take transfer: Transfer, statuses: [Status]) -> Round {
+  Round { tally: @tally(), quota, transfer, statuses: proof_only(statuses) }
+}
+
 fn Piles.tally(self) -> Tally {
   claim result.accounts_for(@total())
   claim result.lost == @lost
+  claim @are_counted_in(result)
 
   var tally = Tally { votes: @kept, lost: @lost }
-  for parcel in @parcels {
+  for at, parcel in @parcels {
+    invariant Piles { ..self, parcels: @parcels[..at] }.are_counted_in(tally)
+
     if parcel.holder is some(holder) {
       tally.votes[holder] += parcel.worth()
     } else {
@@ -107,6 +183,14 @@ fn Piles.tally(self) -> Tally {
 fn Piles.move_on(edit self, from: Candidate, statuses: [Status]) {
   claim @total() == old @total()
   claim @lost == old @lost
+  claim @parcels.size == (old @parcels).size and every at, before in old @parcels {
+    @parcels[at]
+      == if before.holder == from {
+        Parcel { ..before, holder: first_continuing(before.ranking, statuses) }
+      } else {
+        before
+      }
+  }
 
   for edit parcel in @parcels {
     if parcel.holder == from { parcel.holder = next_preference(parcel.ranking, statuses) }
@@ -118,6 +202,11 @@ fn Piles.keep_quota(edit self, winner: Candidate, quota: Int, precision: Precisi
   require quota >= 1
 
   claim @total() == old @total()
+  claim winner < @kept.size
+    and @kept == (old @kept).with_item_at(winner, (old @kept)[winner] + quota)
+  claim result.winner == winner and result.held == worth_held(old @parcels, winner)
+  claim 0 < result.amount == result.held - quota
+  claim are_revalued(old @parcels, @parcels, winner, result.amount, result.held, precision)
 
   // Rounding costs or adds less than a unit for each ballot that moves.
   claim (@lost - old @lost).abs() < ballots_held(old @parcels, winner)
@@ -135,6 +224,27 @@ fn Piles.keep_quota(edit self, winner: Candidate, quota: Int, precision: Precisi
   Surplus { winner, amount, held, revaluations }
 }
 
+spec fn are_revalued(
+  before: [Parcel],
+  after: [Parcel],
+  winner: Candidate,
+  amount: Int,
+  held: Int,
+  precision: Precision,
+) -> Bool {
+  after.size == before.size and every at, parcel in before {
+    after[at].ranking == parcel.ranking
+      and after[at].size == parcel.size
+      and after[at].holder == parcel.holder
+      and after[at].value
+        == if parcel.holder == winner {
+          precision.exact_share(parcel.value, amount, held)
+        } else {
+          parcel.value
+        }
+  }
+}
+
 // Reduces each of the winner's ballots to `amount / held` of its value, and returns their new
 // worth.
 fn revalue(
@@ -147,6 +257,7 @@ fn revalue(
   require 0 < amount < held
   proved require held == worth_held(parcels, winner)
 
+  claim are_revalued(old parcels, parcels, winner, amount, held, precision)
   claim worth_of(parcels) == worth_of(old parcels) - held + result
   claim (amount - result).abs() < ballots_held(old parcels, winner)
   claim if precision.rounding == :down { result <= amount }
@@ -154,6 +265,7 @@ fn revalue(
   var passed = 0
   for at in 0..parcels.size {
     invariant parcels.size == (old parcels).size and parcels[at..] == (old parcels)[at..]
+    invariant are_revalued((old parcels)[..at], parcels[..at], winner, amount, held, precision)
     invariant worth_of(parcels)
       == worth_of(old parcels) - worth_held((old parcels)[..at], winner) + passed
     invariant (worth_held((old parcels)[..at], winner) * amount - passed * held).abs()

@@ -1,7 +1,7 @@
 // Meek's method. Each winner keeps a fraction of whatever reaches them, and passes the rest down
 // the ballot. The fractions and the quota are adjusted in turn until the count settles.
 import ./ballots { Ballots }
-import ./count { Count, Status }
+import ./count { Count, Status, how_many }
 import ./marks { Candidate }
 import ./precision { Precision }
 import ./round { Round, Settling, Tally }
@@ -11,6 +11,7 @@ import ./ties { NeedsLot }
 pub fn run(edit count: Count, ballots: Ballots, precision: Precision) {
   proved require count.total == ballots.total * precision.one_vote(), count.rounds.is_empty()
 
+  claim terminates
   claim if succeeds { count.vacancies() == 0 }
   claim if count.breaker.lot is not none { succeeds }
   claim if fails NeedsLot(needs_lot) { count.is_stopped_by(needs_lot) }
@@ -22,11 +23,21 @@ pub fn run(edit count: Count, ballots: Ballots, precision: Precision) {
   var vacancies_when_settled = count.vacancies()
   count.add_round(Round { ..first, transfer: :first_preferences })
   while count.vacancies() > 0 {
+    invariant count.vacancies() <= vacancies_when_settled
+    invariant count.rounds.last() is some(round)
+      and vacancies_when_settled == count.seats_to_fill - how_many(round.statuses, :elected)
+
+    // Each round eliminates someone, or settles the count for a new winner.
+    decreases how_many(count.statuses, :continuing) + vacancies_when_settled
+
     // A new winner's surplus may still save the lowest candidate, so it has to move first.
+    spec measure = how_many(count.statuses, :continuing) + vacancies_when_settled
     has_new_winner = count.vacancies() < vacancies_when_settled
     loser: Candidate? = if has_new_winner { none } else { count.eliminate_lowest() }
     vacancies_when_settled = count.vacancies()
+    prove how_many(count.statuses, :continuing) + vacancies_when_settled < measure
     count.add_round(settle(edit keep, count, ballots, precision, loser))
+    prove how_many(count.statuses, :continuing) + vacancies_when_settled < measure
   }
 }
 
@@ -48,6 +59,8 @@ fn settle(
 
   claim result.tally.accounts_for(ballots.total * precision.one_vote())
   claim result.tally.lost == 0
+  claim result.statuses == count.statuses
+  claim result.transfer is :settling(settling) and settling.eliminated == eliminated
   claim is_quota(result.quota, result.tally.votes.sum(), count.seats)
   claim terminates
 
@@ -66,6 +79,7 @@ fn settle(
         tally,
         quota,
         transfer: :settling(Settling { eliminated, adjustments, fractions }),
+        statuses: proof_only(count.statuses),
       }
     }
 

@@ -21,10 +21,27 @@ pub fn Precision.one_vote(self) -> Int {
   10.pow(@places)
 }
 
+// This is what `share` returns, for claims to use.
+pub spec fn Precision.exact_share(self, amount: Int, part: Int, whole: Int) -> Int {
+  opaque
+
+  claim if amount >= 0 and 0 <= part <= whole { 0 <= result <= amount }
+  claim if amount >= 0 and part == whole >= 1 { result == amount }
+  claim if amount == 0 or part == 0 { result == 0 }
+
+  if whole < 1 { return 0 }
+  match @rounding {
+    :down => amount * part / whole
+    :up => (amount * part + whole - 1) / whole
+    :nearest => (2 * amount * part + whole) / (2 * whole)
+  }
+}
+
 // Returns `amount * part / whole`, rounded once.
 pub fn Precision.share(self, amount: Int, part: Int, whole: Int) -> Int {
   require amount >= 0, 0 <= part <= whole, whole >= 1
 
+  claim result == @exact_share(amount, part, whole)
   claim 0 <= result <= amount
   claim -whole < amount * part - result * whole < whole
   claim match @rounding {

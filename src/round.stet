@@ -1,3 +1,4 @@
+import ./count { Status }
 import ./marks { Candidate }
 
 // Where every vote is at the end of a round, in the units of the count's precision.
@@ -17,7 +18,12 @@ pub spec fn Tally.is_never_negative(self) -> Bool {
 
 pub spec fn votes_of(votes: [Int], candidate: Int) -> Int { votes.get(candidate) else 0 }
 
-pub data Round { tally: Tally, quota: Int = 0, transfer: Transfer = :first_preferences }
+pub data Round {
+  tally: Tally,
+  quota: Int = 0,
+  transfer: Transfer = :first_preferences,
+  statuses: ProofOnly<List<Status>> = proof_only([]),  // As they were when the votes moved.
+}
 
 // How the votes came to be where a round has them.
 pub type Transfer =

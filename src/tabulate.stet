@@ -22,6 +22,7 @@ pub data Rules {
 pub data Outcome { count: Count, needs_lot: NeedsLot? }
 
 pub fn tabulate(election: Election, rules: Rules) -> Outcome {
+  claim terminates
   claim every round in result.count.rounds {
     round.tally.accounts_for(election.ballots.total * rules.precision.one_vote())
   }
