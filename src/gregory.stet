@@ -1,7 +1,12 @@
 // The weighted inclusive Gregory method, as in Scottish council elections. The quota is fixed, and
 // a surplus is passed on by moving all of the winner's ballots, each at a share of its own value.
-import ./ballots { Ballots }
+part proofs/gregory
+
+import ./ballots { Ballots, Bundle }
 import ./count { Count, Status, how_many }
+import ./gregory_rules {
+  Place, are_all_counted, has_passed_surplus, is_counted, is_due, moved, place_after, worth_with,
+}
 import ./marks { Candidate }
 import ./precision { Precision }
 import ./round { Revaluation, Round, Surplus, Tally, Transfer }
@@ -17,10 +22,13 @@ pub fn run(edit count: Count, ballots: Ballots, precision: Precision) {
   claim if count.breaker.lot is not none { succeeds }
   claim if fails NeedsLot(needs_lot) { count.is_stopped_by(needs_lot) }
   claim every round in count.rounds { is_quota(round.quota, ballots.total, count.seats, precision) }
+  claim are_all_counted(ballots.bundles, count.rounds, precision)
 
   quota = quota_for(ballots.total, count.seats, precision)
   var piles = Piles.new(ballots, count.statuses, precision.one_vote())
-  count.add_round(piles.round(quota, :first_preferences, count.statuses))
+  first = piles.round(quota, :first_preferences, count.statuses)
+  proof round_is_counted(piles, ballots.bundles, count.rounds, first, precision)
+  count.add_round(first)
   while count.vacancies() > 0 {
     // No move changes the total, which is why every round adds up.
     invariant piles.total() == count.total
@@ -28,10 +36,16 @@ pub fn run(edit count: Count, ballots: Ballots, precision: Precision) {
       and round.quota == quota
       and piles.are_counted_in(round.tally)
     invariant piles.keep_only_quotas(count.statuses, quota)
+    invariant piles.follow(ballots.bundles, count.rounds, precision)
+    invariant are_all_counted(ballots.bundles, count.rounds, precision)
     decreases piles.moves_left(count.statuses)
 
+    spec before = piles
     transfer = piles.make_next_move(edit count, quota, precision)
-    count.add_round(piles.round(quota, transfer, count.statuses))
+    next = piles.round(quota, transfer, count.statuses)
+    proof move_is_followed(before, piles, ballots.bundles, count.rounds, next, precision)
+    proof round_is_counted(piles, ballots.bundles, count.rounds, next, precision)
+    count.add_round(next)
   }
 }
 
@@ -92,6 +106,34 @@ spec fn Piles.keep_only_quotas(self, statuses: [Status], quota: Int) -> Bool {
   }
 }
 
+spec fn Parcel.place(self) -> Place { Place { holder: @holder, value: @value } }
+
+spec fn Parcel.is_at(self, bundle: Bundle, place: Place) -> Bool {
+  @ranking == bundle.ranking and @size == bundle.size and @place() == place
+}
+
+spec fn Piles.are_moved_from(
+  self,
+  before: Piles,
+  transfer: Transfer,
+  statuses: [Status],
+  precision: Precision,
+) -> Bool {
+  @parcels.size == before.parcels.size
+    and @kept.size == before.kept.size
+    and (every at, parcel in before.parcels {
+      @parcels[at].ranking == parcel.ranking
+        and @parcels[at].size == parcel.size
+        and @parcels[at].place()
+          == moved(parcel.place(), parcel.ranking, transfer, statuses, precision)
+    })
+    and every candidate, kept in @kept {
+      (kept != 0)
+        == (before.kept[candidate] != 0
+          or (transfer is :surplus(surplus) and surplus.winner == candidate))
+    }
+}
+
 fn next_preference(ranking: [Candidate], statuses: [Status]) -> Candidate? {
   claim result == first_continuing(ranking, statuses)
 
@@ -100,6 +142,13 @@ fn next_preference(ranking: [Candidate], statuses: [Status]) -> Candidate? {
 
 fn Piles.new(ballots: Ballots, statuses: [Status], one_vote: Int) -> Piles {
   claim result.total() == ballots.total * one_vote
+  claim result.kept.size == statuses.size and result.kept.all(kept => kept == 0)
+  claim result.parcels.size == ballots.bundles.size and every at, bundle in ballots.bundles {
+    result.parcels[at].is_at(bundle, Place {
+      holder: first_continuing(bundle.ranking, statuses),
+      value: one_vote,
+    })
+  }
 
   parcels = ballots.bundles.map(bundle => Parcel {
     ranking: bundle.ranking,
@@ -134,6 +183,11 @@ fn Piles.make_next_move(
   claim @total() == old @total()
   claim @keep_only_quotas(count.statuses, quota)
   claim if succeeds {
+    is_due(result, count.statuses, count.rounds[count.rounds.size - 1])
+  }
+
+  claim if succeeds { @are_moved_from(old self, result, count.statuses, precision) }
+  claim if succeeds {
     @moves_left(count.statuses) < (old self).moves_left(old count.statuses)
   }
 
@@ -150,10 +204,6 @@ fn Piles.make_next_move(
   surplus = @keep_quota(winner, quota, precision)
   @move_on(winner, count.statuses)
   :surplus(surplus)
-}
-
-proof fn holds_nothing(parcels: [Parcel], holder: Candidate) {
-  claim if parcels.all(parcel => parcel.holder != holder) { worth_held(parcels, holder) == 0 }
 }
 
 fn Piles.round(self, quota: Int, take transfer: Transfer, statuses: [Status]) -> Round {

@@ -2,6 +2,7 @@
 import ./count { Count, Status, how_many }
 import ./election { Election }
 import ./gregory
+import ./gregory_rules
 import ./meek
 import ./precision { Precision }
 import ./ties { NeedsLot, TieBreaker }
@@ -40,6 +41,10 @@ pub fn tabulate(election: Election, rules: Rules) -> Outcome {
         gregory.is_quota(round.quota, election.ballots.total, election.seats, rules.precision)
       :meek => meek.is_quota(round.quota, round.tally.votes.sum(), election.seats)
     }
+  }
+
+  claim if rules.method == :gregory {
+    gregory_rules.are_all_counted(election.ballots.bundles, result.count.rounds, rules.precision)
   }
 
   // Count's own claims are about this election and these rules.

@@ -1,0 +1,86 @@
+// The Gregory method as README.md gives it, one ballot at a time. These rules are only for claims,
+// and never run.
+import ./ballots { Bundle }
+import ./count { Status }
+import ./marks { Candidate }
+import ./precision { Precision }
+import ./round { Round, Transfer, votes_of }
+import ./vote_rules { first_continuing }
+
+// Who holds a ballot, if it isn't exhausted, and what it's worth.
+pub spec data Place { holder: Candidate?, value: Int }
+
+// Follows a ballot through these rounds.
+pub spec fn place_after(ranking: [Candidate], rounds: [Round], precision: Precision) -> Place {
+  round = rounds.last() else return Place { holder: none, value: precision.one_vote() }
+  before = place_after(ranking, rounds[..rounds.size - 1], precision)
+  moved(before, ranking, round.transfer, round.statuses, precision)
+}
+
+pub spec fn moved(
+  place: Place,
+  ranking: [Candidate],
+  transfer: Transfer,
+  statuses: [Status],
+  precision: Precision,
+) -> Place {
+  next = first_continuing(ranking, statuses)
+  match transfer {
+    :first_preferences => Place { holder: next, value: precision.one_vote() }
+    :elimination(loser) if place.holder == loser => Place { holder: next, value: place.value }
+    :surplus(surplus) if place.holder == surplus.winner => Place {
+      holder: next,
+      value: precision.exact_share(place.value, surplus.amount, surplus.held),
+    }
+    else => place
+  }
+}
+
+pub spec fn worth_with(
+  holder: Candidate?,
+  bundles: [Bundle],
+  rounds: [Round],
+  precision: Precision,
+) -> Int {
+  bundles.sum(bundle => {
+    place = place_after(bundle.ranking, rounds, precision)
+    if place.holder == holder { bundle.size * place.value } else { 0 }
+  })
+}
+
+pub spec fn has_passed_surplus(winner: Int, rounds: [Round]) -> Bool {
+  rounds.any(round => round.transfer is :surplus(surplus) and surplus.winner == winner)
+}
+
+// A surplus is what its winner held above the quota, and nobody is eliminated while one is waiting.
+pub spec fn is_due(transfer: Transfer, statuses: [Status], previous: Round) -> Bool {
+  opaque
+
+  match transfer {
+    :elimination(_) => every candidate, status in statuses {
+      if status == :elected { votes_of(previous.tally.votes, candidate) <= previous.quota }
+    }
+    :surplus(surplus) => surplus.held == votes_of(previous.tally.votes, surplus.winner)
+      and 0 < surplus.amount == surplus.held - previous.quota
+    else => false
+  }
+}
+
+// In the last of the rounds, each candidate has the ballots that have come to them, or a quota if
+// their surplus has moved on. The other ballots are exhausted.
+pub spec fn is_counted(bundles: [Bundle], rounds: [Round], precision: Precision) -> Bool {
+  opaque
+
+  round = rounds.last() else return false
+  (rounds.size == 1 or is_due(round.transfer, round.statuses, rounds[rounds.size - 2]))
+    and round.tally.votes.size == round.statuses.size
+    and round.tally.exhausted == worth_with(none, bundles, rounds, precision)
+    and every candidate, votes in round.tally.votes {
+      kept = if has_passed_surplus(candidate, rounds) { round.quota } else { 0 }
+      votes == kept + worth_with(candidate, bundles, rounds, precision)
+    }
+}
+
+pub spec fn are_all_counted(bundles: [Bundle], rounds: [Round], precision: Precision) -> Bool {
+  every end in 1..=rounds.size { is_counted(bundles, rounds[..end], precision) }
+}
