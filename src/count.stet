@@ -85,6 +85,7 @@ pub fn Count.with_status(self, wanted: Status) -> List<Candidate> {
   }
 
   claim result == listed(@statuses, wanted)
+  claim every at in 0..result.size { not result[..at].has(result[at]) }
 
   var found = List<Candidate>()
   for candidate, status in @statuses {

@@ -1,15 +1,20 @@
 // Meek's method. Each winner keeps a fraction of whatever reaches them, and passes the rest down
 // the ballot. The fractions and the quota are adjusted in turn until the count settles.
-import ./ballots { Ballots }
+part proofs/meek
+
+import ./ballots { Ballots, Bundle }
 import ./count { Count, Status, how_many }
 import ./marks { Candidate }
+import ./meek_rules { fractions_in, is_counted, part_for, worth_with }
 import ./precision { Precision }
-import ./round { Round, Settling, Tally }
+import ./round { Round, Settling, Tally, votes_of }
 import ./ties { NeedsLot }
+import ./vote_rules { first_continuing, status_of }
 
 // Adds rounds to a new count until its seats are filled.
 pub fn run(edit count: Count, ballots: Ballots, precision: Precision) {
   proved require count.total == ballots.total * precision.one_vote(), count.rounds.is_empty()
+  proved require not count.statuses.has(:elected)
 
   claim terminates
   claim if succeeds { count.vacancies() == 0 }
@@ -17,12 +22,16 @@ pub fn run(edit count: Count, ballots: Ballots, precision: Precision) {
   claim if fails NeedsLot(needs_lot) { count.is_stopped_by(needs_lot) }
   claim every round in count.rounds { round.tally.lost == 0 }
   claim every round in count.rounds { is_quota(round.quota, round.tally.votes.sum(), count.seats) }
+  claim every round in count.rounds { is_counted(ballots.bundles, round, precision) }
 
   var keep = List.filled(count.statuses.size, precision.one_vote())
   first = settle(edit keep, count, ballots, precision, none)
   var vacancies_when_settled = count.vacancies()
+  prove fractions_in(Round { ..first, transfer: :first_preferences }, precision)
+    == fractions_in(first, precision)
   count.add_round(Round { ..first, transfer: :first_preferences })
   while count.vacancies() > 0 {
+    invariant only_winners_pass_on(keep, count.statuses, precision.one_vote())
     invariant count.vacancies() <= vacancies_when_settled
     invariant count.rounds.last() is some(round)
       and vacancies_when_settled == count.seats_to_fill - how_many(round.statuses, :elected)
@@ -46,6 +55,12 @@ pub spec fn is_quota(quota: Int, held: Int, seats: Size) -> Bool {
   (quota - 1) * (seats + 1) <= held < quota * (seats + 1)
 }
 
+spec fn only_winners_pass_on(keep: [Int], statuses: [Status], one_vote: Int) -> Bool {
+  keep.size == statuses.size and every candidate, fraction in keep {
+    0 <= fraction <= one_vote and (fraction == one_vote or statuses[candidate] == :elected)
+  }
+}
+
 // Lowers the fractions that the winners keep, until another adjustment would change none of them.
 // A fraction never rises, which is why this ends however the shares are rounded.
 fn settle(
@@ -56,7 +71,10 @@ fn settle(
   eliminated: Candidate?,
 ) -> Round {
   require keep.all(fraction => fraction >= 0)
+  proved require only_winners_pass_on(keep, count.statuses, precision.one_vote())
 
+  claim only_winners_pass_on(keep, count.statuses, precision.one_vote())
+  claim is_counted(ballots.bundles, result, precision)
   claim result.tally.accounts_for(ballots.total * precision.one_vote())
   claim result.tally.lost == 0
   claim result.statuses == count.statuses
@@ -69,18 +87,22 @@ fn settle(
   var adjustments = 0
   loop {
     invariant keep.all(fraction => fraction >= 0)
+    invariant only_winners_pass_on(keep, count.statuses, precision.one_vote())
     decreases keep.sum()
 
     tally = distribute(paths, keep, precision)
     quota = tally.votes.sum() / (count.seats + 1) + 1
     if not lower_fractions(edit keep, winners, tally.votes, quota, precision) {
       fractions = winners.map(winner => (winner, keep[winner]))
-      return Round {
+      round = Round {
         tally,
         quota,
         transfer: :settling(Settling { eliminated, adjustments, fractions }),
         statuses: proof_only(count.statuses),
       }
+
+      proof round_is_counted(round, ballots.bundles, keep, precision)
+      return round
     }
 
     adjustments += 1
@@ -95,11 +117,31 @@ fn lower_fractions(
   quota: Int,
   precision: Precision,
 ) -> Bool {
+  proved require every at in 0..winners.size { not winners[..at].has(winners[at]) }
+
+  claim keep.size == (old keep).size and every candidate, before in old keep {
+    keep[candidate]
+      == if winners.has(candidate) and votes_of(votes, candidate) > quota {
+        precision.exact_share(before, quota, votes_of(votes, candidate))
+      } else {
+        before
+      }
+  }
+
   claim if result { keep.sum() < (old keep).sum() } else { keep == old keep }
   claim if (old keep).all(fraction => fraction >= 0) { keep.all(fraction => fraction >= 0) }
 
   var has_changed = false
-  for winner in winners {
+  for at, winner in winners {
+    invariant keep.size == (old keep).size and every candidate, before in old keep {
+      keep[candidate]
+        == if winners[..at].has(candidate) and votes_of(votes, candidate) > quota {
+          precision.exact_share(before, quota, votes_of(votes, candidate))
+        } else {
+          before
+        }
+    }
+
     if votes[winner] <= quota { continue }
     lowered = precision.share(keep[winner], quota, votes[winner])
     if lowered < keep[winner] {
@@ -117,21 +159,50 @@ fn lower_fractions(
 fn paths_of(ballots: Ballots, statuses: [Status]) -> Map<List<Candidate>, Int> {
   claim result.values().sum() == ballots.total
   claim every _, size in result { size >= 0 }
+  claim are_paths_of(result, ballots.bundles, statuses)
 
   var paths = Map<List<Candidate>, Int>(), path = List<Candidate>()
   for at, bundle in ballots.bundles {
     invariant paths.values().sum() == ballots.bundles[..at].sum(each => each.size)
+    invariant are_paths_of(paths, ballots.bundles[..at], statuses)
 
-    path.clear()
-    for candidate in bundle.ranking {
-      if statuses[candidate] is :elected | :continuing { path.push(candidate) }
-      if statuses[candidate] == :continuing { break }
-    }
-
+    trace_path(edit path, bundle.ranking, statuses)
     paths.get_or_insert(path, 0) += bundle.size
   }
 
   paths
+}
+
+// Whatever the fractions are, the paths give everyone what the ballots on them would.
+spec fn are_paths_of(
+  paths: Map<List<Candidate>, Int>,
+  bundles: [Bundle],
+  statuses: [Status],
+) -> Bool {
+  every holder: Candidate? {
+    every keep: List<Int> {
+      every precision: Precision {
+        worth_on(holder, paths.entry_list(), keep, precision)
+          == worth_by_path(holder, bundles, statuses, keep, precision)
+      }
+    }
+  }
+}
+
+fn trace_path(edit path: List<Candidate>, ranking: [Candidate], statuses: [Status]) {
+  claim path == path_of(ranking, statuses)
+
+  path.clear()
+  for at, candidate in ranking {
+    invariant path == path_of(ranking[..at], statuses)
+      and first_continuing(ranking[..at], statuses) is none
+
+    if statuses[candidate] is :elected | :continuing { path.push(candidate) }
+    if statuses[candidate] == :continuing {
+      proof path_ends(ranking, at + 1, statuses)
+      break
+    }
+  }
 }
 
 // What a candidate keeps is rounded, and exactly the rest moves on, so no fraction is ever lost.
@@ -141,19 +212,49 @@ fn distribute(paths: Map<List<Candidate>, Int>, keep: [Int], precision: Precisio
   claim result.accounts_for(paths.values().sum() * precision.one_vote())
   claim result.lost == 0
   claim result.is_never_negative()
-
-  one_vote = precision.one_vote()
-  var tally = Tally { votes: List.filled(keep.size, 0) }
-  for path, ballots in paths {
-    var left = one_vote
-    for candidate in path {
-      kept = precision.share(left, keep[candidate], one_vote)
-      tally.votes[candidate] += ballots * kept
-      left -= kept
-    }
-
-    tally.exhausted += ballots * left
+  claim result.votes.size == keep.size
+  claim result.exhausted == worth_on(none, paths.entry_list(), keep, precision)
+  claim every candidate, votes in result.votes {
+    votes == worth_on(candidate, paths.entry_list(), keep, precision)
   }
 
+  var tally = Tally { votes: List.filled(keep.size, 0) }
+  for path, ballots in paths { send_down(edit tally, path, ballots, keep, precision) }
   tally
+}
+
+// Adds the ballots that take one path to the tally.
+fn send_down(
+  edit tally: Tally,
+  path: [Candidate],
+  ballots: Int,
+  keep: [Int],
+  precision: Precision,
+) {
+  proved require ballots >= 0, tally.is_never_negative()
+
+  claim tally.is_never_negative()
+  claim tally.votes.sum() + tally.exhausted
+    == (old tally).votes.sum() + (old tally).exhausted + ballots * precision.one_vote()
+  claim tally.exhausted == (old tally).exhausted + ballots * part_for(none, path, keep, precision)
+  claim tally.votes.size == (old tally).votes.size
+    and every candidate, before in (old tally).votes {
+      tally.votes[candidate] == before + ballots * part_for(candidate, path, keep, precision)
+    }
+
+  one_vote = precision.one_vote()
+  var left = one_vote
+  for at, candidate in path {
+    invariant left == part_for(none, path[..at], keep, precision)
+    invariant tally.votes.size == (old tally).votes.size
+      and every each, before in (old tally).votes {
+        tally.votes[each] == before + ballots * part_for(each, path[..at], keep, precision)
+      }
+
+    kept = precision.share(left, keep[candidate], one_vote)
+    tally.votes[candidate] += ballots * kept
+    left -= kept
+  }
+
+  tally.exhausted += ballots * left
 }

@@ -4,6 +4,7 @@ import ./election { Election }
 import ./gregory
 import ./gregory_rules
 import ./meek
+import ./meek_rules
 import ./precision { Precision }
 import ./ties { NeedsLot, TieBreaker }
 
@@ -43,8 +44,12 @@ pub fn tabulate(election: Election, rules: Rules) -> Outcome {
     }
   }
 
-  claim if rules.method == :gregory {
-    gregory_rules.are_all_counted(election.ballots.bundles, result.count.rounds, rules.precision)
+  claim match rules.method {
+    :gregory =>
+      gregory_rules.are_all_counted(election.ballots.bundles, result.count.rounds, rules.precision)
+    :meek => every round in result.count.rounds {
+      meek_rules.is_counted(election.ballots.bundles, round, rules.precision)
+    }
   }
 
   // Count's own claims are about this election and these rules.

@@ -1,0 +1,64 @@
+// Meek's method as README.md gives it, one ballot at a time. These rules are only for claims, and
+// never run.
+import ./ballots { Bundle }
+import ./marks { Candidate }
+import ./precision { Precision }
+import ./round { Round, Tally, votes_of }
+
+// Returns the fraction that each candidate keeps. A winner's is the one that the round records.
+pub spec fn fractions_in(round: Round, precision: Precision) -> [Int] {
+  range_list(0, round.statuses.size).map(candidate => match round.statuses[candidate] {
+    :continuing => precision.one_vote()
+    :elected => recorded_fraction(round, candidate)
+    :eliminated | :withdrawn => 0
+  })
+}
+
+spec fn recorded_fraction(round: Round, winner: Int) -> Int {
+  :settling(settling) = round.transfer else return 0
+  entry = settling.fractions.first_where(each => each.0 == winner) else return 0
+  entry.1
+}
+
+// Returns how much of one ballot a candidate keeps, or with no holder, how much of it is exhausted.
+pub spec fn part_for(
+  holder: Candidate?,
+  ranking: [Candidate],
+  fractions: [Int],
+  precision: Precision,
+) -> Int {
+  last = ranking.last() else return if holder is none { precision.one_vote() } else { 0 }
+  earlier = ranking[..ranking.size - 1]
+  left = part_for(none, earlier, fractions, precision)
+  kept = precision.exact_share(left, votes_of(fractions, last), precision.one_vote())
+  if holder is none { return left - kept }
+  part_for(holder, earlier, fractions, precision) + if holder == last { kept } else { 0 }
+}
+
+pub spec fn worth_with(
+  holder: Candidate?,
+  bundles: [Bundle],
+  fractions: [Int],
+  precision: Precision,
+) -> Int {
+  bundles.sum(bundle => bundle.size * part_for(holder, bundle.ranking, fractions, precision))
+}
+
+// The round's figures are what its fractions make of the ballots, and another adjustment would
+// change no winner's fraction.
+pub spec fn is_counted(bundles: [Bundle], round: Round, precision: Precision) -> Bool {
+  opaque
+
+  fractions = fractions_in(round, precision)
+  round.tally.votes.size == round.statuses.size
+    and fractions.all(fraction => 0 <= fraction <= precision.one_vote())
+    and round.tally.exhausted == worth_with(none, bundles, fractions, precision)
+    and (every candidate, votes in round.tally.votes {
+      votes == worth_with(candidate, bundles, fractions, precision)
+    })
+    and every candidate, votes in round.tally.votes {
+      if round.statuses[candidate] == :elected and votes > round.quota {
+        precision.exact_share(fractions[candidate], round.quota, votes) == fractions[candidate]
+      }
+    }
+}
