@@ -126,11 +126,15 @@ pub spec fn Count.calls_for(self, transfer: Transfer) -> Bool {
     :elimination(loser) => @has_just_decided(:eliminate, loser)
     :surplus(surplus) => @has_just_decided(:pass_surplus, surplus.winner)
     :settling(settling) => match settling.eliminated {
-      some(loser) => @has_just_decided(:eliminate, loser)
-      none => @rounds.last() is some(round)
-        and how_many(round.statuses, :elected) < how_many(@statuses, :elected)
+      some(loser) => @has_just_decided(:eliminate, loser) and not @has_new_winner()
+      none => @has_new_winner()
     }
   }
+}
+
+spec fn Count.has_new_winner(self) -> Bool {
+  @rounds.last() is some(round)
+    and how_many(round.statuses, :elected) < how_many(@statuses, :elected)
 }
 
 pub spec fn Count.has_just_decided(self, action: Action, candidate: Candidate) -> Bool {

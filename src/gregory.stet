@@ -4,6 +4,7 @@ part proofs/gregory
 
 import ./ballots { Ballots, Bundle }
 import ./count { Count, Status, how_many }
+import ./decision_rules { only_elects }
 import ./gregory_rules {
   Place, are_all_counted, has_passed_surplus, is_counted, is_due, moved, place_after, worth_with,
 }
@@ -35,6 +36,7 @@ pub fn run(edit count: Count, ballots: Ballots, precision: Precision) {
     invariant count.rounds.last() is some(round)
       and round.quota == quota
       and piles.are_counted_in(round.tally)
+    invariant count.rounds.last() is some(round) and only_elects(round.statuses, count.statuses)
     invariant piles.keep_only_quotas(count.statuses, quota)
     invariant piles.follow(ballots.bundles, count.rounds, precision)
     invariant are_all_counted(ballots.bundles, count.rounds, precision)
@@ -172,6 +174,7 @@ fn Piles.make_next_move(
   quota: Int,
   precision: Precision,
 ) -> Transfer {
+  proved require count.rounds.last() is some(round) and only_elects(round.statuses, count.statuses)
   proved require count.can_eliminate(), quota >= 1, @keep_only_quotas(count.statuses, quota)
   proved require count.rounds.last() is some(round)
     and round.quota == quota

@@ -1,11 +1,17 @@
 // The Gregory method as README.md gives it, one ballot at a time. These rules are only for claims,
 // and never run.
+part proofs/gregory_rules
+
 import ./ballots { Bundle }
 import ./count { Status }
+import ./decision_rules { only_elects }
 import ./marks { Candidate }
 import ./precision { Precision }
 import ./round { Round, Transfer, votes_of }
-import ./vote_rules { first_continuing }
+import ./vote_rules {
+  fair_parts_add_up, favorite, first_continuing, is_fair_part, is_fair_to_voters, is_fair_worth,
+  status_of,
+}
 
 // Who holds a ballot, if it isn't exhausted, and what it's worth.
 pub spec data Place { holder: Candidate?, value: Int }
@@ -52,16 +58,23 @@ pub spec fn has_passed_surplus(winner: Int, rounds: [Round]) -> Bool {
   rounds.any(round => round.transfer is :surplus(surplus) and surplus.winner == winner)
 }
 
-// A surplus is what its winner held above the quota, and nobody is eliminated while one is waiting.
+// Ballots move only from a winner, or from the one candidate who has just been eliminated. A
+// surplus is what its winner held above the quota, and nobody is eliminated while one is waiting.
 pub spec fn is_due(transfer: Transfer, statuses: [Status], previous: Round) -> Bool {
   opaque
 
   match transfer {
-    :elimination(_) => every candidate, status in statuses {
-      if status == :elected { votes_of(previous.tally.votes, candidate) <= previous.quota }
-    }
-    :surplus(surplus) => surplus.held == votes_of(previous.tally.votes, surplus.winner)
-      and 0 < surplus.amount == surplus.held - previous.quota
+    :elimination(loser) => status_of(statuses, loser) == :eliminated
+      and status_of(previous.statuses, loser) == :continuing
+      and only_elects(previous.statuses, statuses.with_item_at(loser, :continuing))
+      and every candidate, status in statuses {
+        if status == :elected { votes_of(previous.tally.votes, candidate) <= previous.quota }
+      }
+    :surplus(surplus) => status_of(statuses, surplus.winner) == :elected
+      and only_elects(previous.statuses, statuses)
+      and surplus.held == votes_of(previous.tally.votes, surplus.winner)
+      and surplus.amount == surplus.held - previous.quota
+      and 0 < surplus.amount < surplus.held
     else => false
   }
 }
@@ -72,7 +85,14 @@ pub spec fn is_counted(bundles: [Bundle], rounds: [Round], precision: Precision)
   opaque
 
   round = rounds.last() else return false
-  (rounds.size == 1 or is_due(round.transfer, round.statuses, rounds[rounds.size - 2]))
+  is_in_turn = if rounds.size == 1 {
+    round.transfer is :first_preferences
+  } else {
+    is_due(round.transfer, round.statuses, rounds[rounds.size - 2])
+  }
+
+  is_in_turn
+    and round.quota >= 1
     and round.tally.votes.size == round.statuses.size
     and round.tally.exhausted == worth_with(none, bundles, rounds, precision)
     and every candidate, votes in round.tally.votes {
@@ -83,4 +103,19 @@ pub spec fn is_counted(bundles: [Bundle], rounds: [Round], precision: Precision)
 
 pub spec fn are_all_counted(bundles: [Bundle], rounds: [Round], precision: Precision) -> Bool {
   every end in 1..=rounds.size { is_counted(bundles, rounds[..end], precision) }
+}
+
+pub proof fn counted_rounds_are_fair(bundles: [Bundle], rounds: [Round], precision: Precision) {
+  require are_all_counted(bundles, rounds, precision)
+
+  claim every round in rounds { is_fair_to_voters(bundles, round, precision.one_vote()) }
+
+  if rounds.last() is some(round) {
+    spec earlier = rounds[..rounds.size - 1]
+    prove every end in 1..rounds.size { earlier[..end] == rounds[..end] }
+    counted_rounds_are_fair(bundles, earlier, precision)
+    counted_rounds_are_in_turn(bundles, rounds, precision)
+    prove is_counted(bundles, rounds[..rounds.size], precision)
+    last_round_is_fair(bundles, rounds, precision)
+  }
 }

@@ -7,6 +7,7 @@ import ./meek
 import ./meek_rules
 import ./precision { Precision }
 import ./ties { NeedsLot, TieBreaker }
+import ./vote_rules { is_fair_to_voters }
 
 pub table Method | description: Str             | usual_precision: Precision {
   gregory        | "weighted inclusive Gregory" | Precision { places: 5, rounding: :down }
@@ -52,6 +53,10 @@ pub fn tabulate(election: Election, rules: Rules) -> Outcome {
     }
   }
 
+  claim every round in result.count.rounds {
+    is_fair_to_voters(election.ballots.bundles, round, rules.precision.one_vote())
+  }
+
   // Count's own claims are about this election and these rules.
   claim result.count.breaker == rules.breaker
   claim result.count.seats == election.seats
@@ -60,14 +65,26 @@ pub fn tabulate(election: Election, rules: Rules) -> Outcome {
 
   total = election.ballots.total * rules.precision.one_vote()
   var count = Count.new(total, election.seats, first_statuses(election), rules.breaker)
+  var needs_lot: NeedsLot? = none
   match rules.method {
     :gregory => gregory.run(edit count, election.ballots, rules.precision)
     :meek => meek.run(edit count, election.ballots, rules.precision)
-  } catch needs_lot {
-    return Outcome { count, needs_lot }
+  } catch tie {
+    needs_lot = tie
   }
 
-  Outcome { count, needs_lot: none }
+  prove every round in count.rounds {
+    is_fair_to_voters(election.ballots.bundles, round, rules.precision.one_vote())
+  } by {
+    match rules.method {
+      :gregory => gregory_rules.counted_rounds_are_fair(
+        election.ballots.bundles, count.rounds, rules.precision,
+      )
+      :meek => meek_rules.counted_round_is_fair(election.ballots.bundles, round, rules.precision)
+    }
+  }
+
+  Outcome { count, needs_lot }
 }
 
 spec fn standing(election: Election) -> Int {

@@ -42,7 +42,13 @@ proof fn round_is_counted(
   require are_all_counted(bundles, rounds, precision)
   require piles.follow(bundles, rounds + [round], precision)
   require piles.are_counted_in(round.tally), piles.keep_only_quotas(round.statuses, round.quota)
-  require if rounds.last() is some(previous) { is_due(round.transfer, round.statuses, previous) }
+  require if rounds.last() is some(previous) {
+    is_due(round.transfer, round.statuses, previous)
+  } else {
+    round.transfer is :first_preferences
+  }
+
+  require round.quota >= 1
 
   claim are_all_counted(bundles, rounds + [round], precision)
 
