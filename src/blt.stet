@@ -1,8 +1,9 @@
 // Reads a ballot file in the BLT format, which README.md describes.
 import unicode
-import ./ballots { Ballots, Bundle, max_ballots }
+import ./ballots { max_ballots }
 import ./election { Election, Seats }
-import ./marks { Candidate, Flaw, Mark, read_marks }
+import ./marks { Candidate, Mark, read_marks }
+import ./papers { Papers }
 
 // Why a file was refused. There's no line if the fault is in the file as a whole.
 pub data Problem { line: Int?, message: Text }
@@ -19,15 +20,13 @@ pub fn parse(input: [u8]) -> Election {
     fail reader.problem("nothing may follow the election's title")
   }
 
-  ballots = Ballots.of(papers.valid)
+  ballots = papers.ballots()
   if ballots.total == 0 {
     fail Problem { line: none, message: "there are no valid ballots" }
   }
 
   Election { title, seats, names, withdrawn, ballots, papers: papers.total, flaws: papers.flaws }
 }
-
-type Papers { valid: List<Bundle> = [], total: Int = 0, flaws: Map<Flaw, Int> = Map() }
 
 type Reader {
   lines: List<Str>,
@@ -99,7 +98,7 @@ fn Reader.read_withdrawals(edit self, candidates: Size) -> Set<Candidate> {
 }
 
 fn Reader.read_papers(edit self, candidates: Size, withdrawn: Set<Candidate>) -> Papers {
-  var papers = Papers {}
+  var papers = Papers()
   loop {
     line = @read_line("the line with only 0 that ends the ballots")
     if line == "0" { return papers }
@@ -112,12 +111,7 @@ fn Reader.read_papers(edit self, candidates: Size, withdrawn: Set<Candidate>) ->
     }
 
     marks = words[1..words.size - 1].map(word => @mark(word, candidates))
-    reading = read_marks(marks, withdrawn)
-    papers.total += size
-    for flaw in reading.flaws { papers.flaws.get_or_insert(flaw, 0) += size }
-    if not reading.ranking.is_empty() {
-      papers.valid.push(Bundle { ranking: reading.ranking, size })
-    }
+    papers.add(read_marks(marks, withdrawn), size)
   }
 }
 

@@ -1,3 +1,5 @@
+import ./ballots { Bundle }
+
 const club = """
   # Three stood for two seats, and Basil withdrew.
   3 2
@@ -33,7 +35,7 @@ test "a file with every part of the format" {
   expect election.papers == 16
   expect election.ballots.bundles
     == [Bundle { ranking: [0, 2], size: 4 }, Bundle { ranking: [2], size: 5 }]
-  expect Flaw.all.map(flaw => election.flaws[flaw]) == [5, 1, 1, 3, 2, 2]
+  expect election.flaws == [5, 1, 1, 3, 2, 2]
 }
 
 test "a file from Windows reads the same" {

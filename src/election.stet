@@ -1,5 +1,5 @@
 import ./ballots { Ballots }
-import ./marks { Candidate, Flaw }
+import ./marks { Candidate }
 
 pub type Seats = Size where it >= 1
 
@@ -9,7 +9,7 @@ pub data Election {
   seats: Seats,
   names: List<Text>,
   withdrawn: Set<Candidate>,
-  ballots: Ballots,       // The valid ones.
-  papers: Int,            // How many were cast, whether valid or not.
-  flaws: Map<Flaw, Int>,  // How many papers have each flaw.
+  ballots: Ballots,  // The valid ones.
+  papers: Int,       // How many were cast, whether valid or not.
+  flaws: List<Int>,  // How many papers have each flaw, in the order of `Flaw.all`.
 }

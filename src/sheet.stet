@@ -78,8 +78,8 @@ fn Sheet.papers_table(self) -> Text {
     ["Valid ballots", "{@election.ballots.total}"],
   ]
 
-  for flaw in Flaw.all {
-    if @election.flaws.get(flaw) is some(papers) { rows.push([flaw.description, "{papers}"]) }
+  for at, papers in @election.flaws {
+    if papers > 0 { rows.push([Flaw.all[at].description, "{papers}"]) }
   }
 
   unicode.format_table(rows, [:left, :right])
