@@ -26,8 +26,22 @@ pub fn read_marks(marks: [Mark], withdrawn: Set<Candidate>) -> Reading {
 
   claim every candidate in result.ranking { result.ranking.count(each => each == candidate) == 1 }
 
+  // No preference before an overvote is dropped, none after it counts, and they keep their order.
+  claim every candidate: Candidate {
+    result.ranking.has(candidate)
+      == (before_overvote(marks).has(:single(candidate)) and not withdrawn.has(candidate))
+  }
+
+  claim is_in_marked_order(result.ranking, marks)
+
   var ranking = List<Candidate>(), flaws = List<Flaw>(), has_skipped = false
-  for mark in marks {
+  for at, mark in marks {
+    invariant not marks[..at].has(:overvote) and is_in_marked_order(ranking, marks)
+    invariant every candidate: Candidate {
+      ranking.has(candidate)
+        == (marks[..at].has(:single(candidate)) and not withdrawn.has(candidate))
+    }
+
     match mark {
       :overvote => {
         flaws.push(:overvote_later)
@@ -49,6 +63,18 @@ pub fn read_marks(marks: [Mark], withdrawn: Set<Candidate>) -> Reading {
 
   if ranking.is_empty() { flaws = [reason_to_reject(marks)] }
   Reading { ranking, flaws }
+}
+
+spec fn before_overvote(marks: [Mark]) -> [Mark] { marks[..marks.find(:overvote) else marks.size] }
+
+spec fn is_in_marked_order(ranking: [Candidate], marks: [Mark]) -> Bool {
+  every at in 1..ranking.size {
+    first_rank(ranking[at - 1], marks) < first_rank(ranking[at], marks)
+  }
+}
+
+spec fn first_rank(candidate: Candidate, marks: [Mark]) -> Int {
+  marks.find(:single(candidate)) else marks.size
 }
 
 fn reason_to_reject(marks: [Mark]) -> Flaw {
