@@ -87,10 +87,12 @@ fn Setup.printed_sheet(self, lines: [Line]) -> Text {
   sheet.write(election, rules, tabulate(election, rules))
 }
 
-// Returns the last figure on a line, in units.
-fn last_figure(line: Str) -> Int {
-  line.words().filter_map(word => word.replace(".", "").to_int()).last() else panic("no figure")
+// Returns the figures on a line, in units.
+fn figures(line: Str) -> List<Int> {
+  line.words().filter_map(word => word.replace(".", "").to_int())
 }
+
+fn last_figure(line: Str) -> Int { figures(line).last() else panic("no figure") }
 
 fn candidate_named(line: Str) -> Int { names.find(line.trim()[0]) else panic("no name") }
 
@@ -98,7 +100,11 @@ fn read_back(text: Str) -> Answer {
   var answer = Answer {}, quota = 0
   for block in text.split_text("\n\n") {
     lines = block.lines()
-    if block.starts_with("Round") { quota = last_figure(lines[lines.size - 1]) }
+    if block.starts_with("Round") {
+      quota = last_figure(lines[lines.size - 1])
+      for line in lines[..lines.size - 1] { answer.transfers.push(line.trim()) }
+    }
+
     if block.starts_with("Elected") { answer.winners = lines[1..].map(candidate_named).sorted() }
     if block.starts_with("  Candidate") {
       var votes = List.filled(candidates, 0)
@@ -187,6 +193,36 @@ test "a tie that takes two earlier rounds to break gives the figures of each" {
   printed = read_back(setup.printed_sheet(lines))
   expect printed == setup.modeled(lines)
   expect printed.reasons.count(((round, line)) => round == 3 and line.starts_with("In round")) == 2
+}
+
+test "each table's changes and statuses, and the result, follow from the rest of the sheet" (
+  setup: Setup,
+  lines: List<Line>,
+) {
+  if setup.ballots(lines).is_empty() { return }
+  printed = setup.printed_sheet(lines)
+  reasons = read_back(printed).reasons
+  tables = printed.split_text("\n\n").filter(block => block.starts_with("  Candidate"))
+  for at, text in tables {
+    rows = text.lines()[1..]
+    rows_before = tables[max(at - 1, 0)].lines()[1..]
+    expect rows.size == setup.standing().size + 3
+    for position, row in rows {
+      change = last_figure(row) - last_figure(rows_before[position])
+      expect figures(row)
+        == if change == 0 { [last_figure(row)] } else { [change, last_figure(row)] }
+      decided = reasons.filter(((round, line)) => round <= at + 1 and line.starts_with(row[2..4]))
+      for status in ["elected", "eliminated"] {
+        expect row.ends_with(status) == decided.any(((_, line)) => line.contains("is {status}"))
+      }
+    }
+  }
+
+  if not printed.contains("NO RESULT") {
+    elections = reasons.filter(((_, line)) => line.contains("is elected"))
+    result = elections.map(((round, line)) => "  {line[..1]}  in round {round}\n").join("")
+    expect printed.contains("\nElected\n{result}")
+  }
 }
 
 test "the sheet says how many papers had each mismark" (setup: Setup, lines: List<Line>) {

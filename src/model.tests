@@ -19,6 +19,7 @@ pub data Figures { quota: Int, votes: List<Int>, exhausted: Int, lost: Int }
 pub data Answer {
   rounds: List<Figures> = [],
   reasons: List<(Int, Text)> = [],  // Each line about a tie or a decision, and its round's number.
+  transfers: List<Text> = [],  // Each round's heading, and the lines that say how its votes moved.
   winners: List<Int> = [],
 }
 
@@ -65,6 +66,7 @@ type Model {
   winners: List<Int> = [],
   rounds: List<Figures> = [],
   reasons: List<(Int, Text)> = [],
+  transfers: List<Text> = ["Round 1: first preferences"],
   holders: List<Int?>,        // Gregory: who holds each ballot.
   values: List<Int>,          // Gregory: what each ballot is worth.
   passed_on: List<Int> = [],  // Gregory: the winners whose surplus has moved.
@@ -84,11 +86,13 @@ pub fn count(contest: Contest) -> Answer {
     }),
   }
 
-  model.fill_seats() catch _ {
-    return Answer { rounds: model.rounds, reasons: model.reasons }
+  _ = model.fill_seats() catch _ { model.winners.clear() }
+  Answer {
+    rounds: model.rounds,
+    reasons: model.reasons,
+    transfers: model.transfers,
+    winners: model.winners.sorted(),
   }
-
-  Answer { rounds: model.rounds, reasons: model.reasons, winners: model.winners.sorted() }
 }
 
 fn Model.fill_seats(edit self) {
@@ -102,6 +106,8 @@ fn Model.fill_seats(edit self) {
     } else if @winners.size == winners_before {
       loser = @eliminate()
       @keep[loser] = 0
+    } else {
+      @begin_round("the winners' surpluses move on")
     }
   }
 }
@@ -116,6 +122,8 @@ fn Model.divide(self, top: i128, bottom: Int) -> Int {
 fn Model.now(self) -> Figures { @rounds[@rounds.size - 1] }
 
 fn Model.say(edit self, line: Str) { @reasons.push((@rounds.size, line)) }
+
+fn Model.begin_round(edit self, title: Str) { @transfers.push("Round {@rounds.size + 1}: {title}") }
 
 fn Model.amount(self, units: Int) -> Text {
   one_vote = @contest.one_vote
@@ -201,6 +209,7 @@ fn Model.elect(edit self) {
 fn Model.eliminate(edit self) -> Int {
   loser = @pick(@hopeful, "fewest")
   @say("{name(loser)} has the fewest votes, and is eliminated.")
+  @begin_round("the ballots of {name(loser)} move on")
   @hopeful.retain(each => each != loser)
   loser
 }
@@ -222,19 +231,48 @@ fn Model.move_a_pile(edit self) {
   over_quota = @winners.filter(winner => now.votes[winner] > now.quota)
   from = if over_quota.is_empty() { @eliminate() } else { @pick(over_quota, "most") }
   if not over_quota.is_empty() {
-    @say("{name(from)} has the largest surplus, which moves on next.")
-    @passed_on.push(from)
+    @share_surplus(from, now.votes[from] - now.quota, now.votes[from])
   }
 
+  for at, ballot in @contest.ballots {
+    if @holders[at] == from {
+      @holders[at] = ballot.first_where(each => @hopeful.has(each))
+    }
+  }
+}
+
+fn Model.share_surplus(edit self, winner: Int, surplus: Int, held: Int) {
+  @say("{name(winner)} has the largest surplus, which moves on next.")
+  @begin_round("the surplus of {name(winner)} moves on")
+  @transfers.push("Surplus: {@amount(surplus)} of {@amount(held)} votes")
+  @passed_on.push(winner)
+
+  var changes = List<(Int, Int)>()
   for at in 0..@values.size {
-    if @holders[at] != from { continue }
-    @holders[at] = @contest.ballots[at].first_where(each => @hopeful.has(each))
-    if over_quota.is_empty() { continue }
-    @values[at] = @divide(i128(@values[at]) * (now.votes[from] - now.quota), now.votes[from])
+    if @holders[at] != winner { continue }
+    before = @values[at]
+    @values[at] = @divide(i128(before) * surplus, held)
+    changes.push((before, @values[at]))
+  }
+
+  for same in changes.sorted().reversed().chunks_by(change => change.0) {
+    ballots = if same.size == 1 { "1 ballot" } else { "{same.size.with_commas()} ballots" }
+    @transfers.push("Value of {ballots}: {@amount(same[0].0)} each, now {@amount(same[0].1)}")
+  }
+}
+
+fn Model.report_fractions(edit self, adjustments: Int) {
+  if @winners.is_empty() { return }
+  @transfers.push(
+    "Settled after {adjustments.with_commas()} adjustment{if adjustments == 1 { "" } else { "s" }}"
+  )
+  for winner in @winners.sorted() {
+    @transfers.push("Fraction that {name(winner)} keeps: {@amount(@keep[winner])}")
   }
 }
 
 fn Model.settle(edit self) -> Figures {
+  var adjustments = 0
   loop {
     var votes = List.filled(candidates, 0), exhausted = 0
     for ballot in @contest.ballots {
@@ -256,7 +294,12 @@ fn Model.settle(edit self) -> Figures {
       }
     }
 
-    if next == @keep { return Figures { quota, votes, exhausted, lost: 0 } }
+    if next == @keep {
+      @report_fractions(adjustments)
+      return Figures { quota, votes, exhausted, lost: 0 }
+    }
+
     @keep = next
+    adjustments += 1
   }
 }
