@@ -83,8 +83,6 @@ pub proof fn order_is_forgotten(a: [Bundle], b: [Bundle]) {
 
   claim Ballots.of(a) == Ballots.of(b)
 
-  prove are_same_ballots(a, b)
-
   same_ballots_are_equal(Ballots.of(a), Ballots.of(b))
 }
 

@@ -36,9 +36,17 @@ pub fn run(edit count: Count, ballots: Ballots, precision: Precision) {
     invariant count.rounds.last() is some(round)
       and round.quota == quota
       and piles.are_counted_in(round.tally)
+
+    // Since the last move, candidates have only been elected.
     invariant count.rounds.last() is some(round) and only_elects(round.statuses, count.statuses)
+
+    // This is why a surplus moves only once.
     invariant piles.keep_only_quotas(count.statuses, quota)
+
+    // The piles are where the rules put their ballots.
     invariant piles.follow(ballots.bundles, count.rounds, precision)
+
+    // So every round that was added up from them is right.
     invariant are_all_counted(ballots.bundles, count.rounds, precision)
     decreases piles.moves_left(count.statuses)
 
@@ -46,6 +54,8 @@ pub fn run(edit count: Count, ballots: Ballots, precision: Precision) {
     transfer = piles.make_next_move(edit count, quota, precision)
     next = piles.round(quota, transfer, count.statuses)
     proof move_is_followed(before, piles, ballots.bundles, count.rounds, next, precision)
+
+    // The new round is right for the same reason as the first.
     proof round_is_counted(piles, ballots.bundles, count.rounds, next, precision)
     count.add_round(next)
   }
@@ -202,7 +212,8 @@ fn Piles.make_next_move(
   }
 
   winner = count.choose_largest_surplus(over_quota)
-  proof holds_nothing(@parcels, winner)
+
+  // A winner who has kept a quota holds nothing more, so no surplus moves twice.
   prove @kept[winner] == 0
   surplus = @keep_quota(winner, quota, precision)
   @move_on(winner, count.statuses)
@@ -219,9 +230,7 @@ fn Piles.tally(self) -> Tally {
   claim @are_counted_in(result)
 
   var tally = Tally { votes: @kept, lost: @lost }
-  for at, parcel in @parcels {
-    invariant Piles { ..self, parcels: @parcels[..at] }.are_counted_in(tally)
-
+  for parcel in @parcels {
     if parcel.holder is some(holder) {
       tally.votes[holder] += parcel.worth()
     } else {

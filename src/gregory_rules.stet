@@ -9,8 +9,7 @@ import ./marks { Candidate }
 import ./precision { Precision }
 import ./round { Round, Transfer, votes_of }
 import ./vote_rules {
-  fair_parts_add_up, favorite, first_continuing, is_fair_part, is_fair_to_voters, is_fair_worth,
-  status_of,
+  favorite, first_continuing, is_fair_part, is_fair_to_voters, is_fair_worth, status_of,
 }
 
 // Who holds a ballot, if it isn't exhausted, and what it's worth.
@@ -112,10 +111,7 @@ pub proof fn counted_rounds_are_fair(bundles: [Bundle], rounds: [Round], precisi
 
   if rounds.last() is some(round) {
     spec earlier = rounds[..rounds.size - 1]
-    prove every end in 1..rounds.size { earlier[..end] == rounds[..end] }
     counted_rounds_are_fair(bundles, earlier, precision)
-    counted_rounds_are_in_turn(bundles, rounds, precision)
-    prove is_counted(bundles, rounds[..rounds.size], precision)
     last_round_is_fair(bundles, rounds, precision)
   }
 }

@@ -132,16 +132,7 @@ fn lower_fractions(
   claim if (old keep).all(fraction => fraction >= 0) { keep.all(fraction => fraction >= 0) }
 
   var has_changed = false
-  for at, winner in winners {
-    invariant keep.size == (old keep).size and every candidate, before in old keep {
-      keep[candidate]
-        == if winners[..at].has(candidate) and votes_of(votes, candidate) > quota {
-          precision.exact_share(before, quota, votes_of(votes, candidate))
-        } else {
-          before
-        }
-    }
-
+  for winner in winners {
     if votes[winner] <= quota { continue }
     lowered = precision.share(keep[winner], quota, votes[winner])
     if lowered < keep[winner] {
@@ -167,7 +158,7 @@ fn paths_of(ballots: Ballots, statuses: [Status]) -> Map<List<Candidate>, Int> {
     invariant are_paths_of(paths, ballots.bundles[..at], statuses)
 
     trace_path(edit path, bundle.ranking, statuses)
-    paths.get_or_insert(path, 0) += bundle.size
+    add_to_path(edit paths, path, bundle.size)
   }
 
   paths
@@ -187,6 +178,20 @@ spec fn are_paths_of(
       }
     }
   }
+}
+
+fn add_to_path(edit paths: Map<List<Candidate>, Int>, path: [Candidate], ballots: Size) {
+  claim every holder: Candidate? {
+    every keep: List<Int> {
+      every precision: Precision {
+        worth_on(holder, paths.entry_list(), keep, precision)
+          == worth_on(holder, (old paths).entry_list(), keep, precision)
+            + ballots * part_for(holder, path, keep, precision)
+      }
+    }
+  }
+
+  paths.get_or_insert(path, 0) += ballots
 }
 
 fn trace_path(edit path: List<Candidate>, ranking: [Candidate], statuses: [Status]) {

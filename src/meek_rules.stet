@@ -6,9 +6,7 @@ import ./ballots { Bundle }
 import ./marks { Candidate }
 import ./precision { Precision }
 import ./round { Round, Tally, votes_of }
-import ./vote_rules {
-  fair_parts_add_up, favorite, first_continuing, is_fair_part, is_fair_to_voters, is_fair_worth,
-}
+import ./vote_rules { favorite, first_continuing, is_fair_part, is_fair_to_voters, is_fair_worth }
 
 // Returns the fraction that each candidate keeps. A winner's is the one that the round records.
 pub spec fn fractions_in(round: Round, precision: Precision) -> [Int] {
@@ -74,9 +72,4 @@ pub proof fn counted_round_is_fair(bundles: [Bundle], round: Round, precision: P
   claim is_fair_to_voters(bundles, round, precision.one_vote())
 
   worth_is_fair(none, bundles, round, precision)
-  prove every candidate, votes in round.tally.votes {
-    is_fair_worth(votes, candidate, bundles, round.statuses, precision.one_vote())
-  } by {
-    worth_is_fair(candidate, bundles, round, precision)
-  }
 }

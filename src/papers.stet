@@ -76,11 +76,5 @@ pub proof fn order_of_papers_is_forgotten(a: Papers, b: Papers) {
   claim a.flaws == b.flaws
   claim a.ballots() == b.ballots()
 
-  prove every flaw: Flaw { with_flaw(flaw, a.cast) == with_flaw(flaw, b.cast) }
-  prove every at, flaw in Flaw.all { a.flaws[at] == with_flaw(flaw, b.cast) }
-  prove every ranking: List<Candidate> {
-    with_ranking(ranking, a.cast) == with_ranking(ranking, b.cast)
-  }
-
   same_ballots_are_equal(a.ballots(), b.ballots())
 }

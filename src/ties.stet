@@ -105,7 +105,6 @@ fn compare_earlier_rounds(
 
   var tie = Tie { tied, comparisons: [] }
   for step in 0..earlier.size {
-    invariant tie.tied == tied and not tie.left().is_empty()
     invariant every candidate in tie.left() { tied.has(candidate) }
     invariant tie_rules.cites_rightly(tie, rule, extreme, earlier)
     invariant every at, seen in earlier {

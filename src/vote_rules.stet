@@ -81,24 +81,3 @@ pub spec fn is_fair_part(
     :eliminated | :withdrawn => part == 0
   }
 }
-
-pub proof fn fair_parts_add_up(
-  worth: Int,
-  part: Int,
-  holder: Candidate?,
-  bundles: [Bundle],
-  statuses: [Status],
-  one_vote: Int,
-) {
-  require bundles.size > 0
-  require is_fair_worth(worth, holder, bundles[..bundles.size - 1], statuses, one_vote)
-  require is_fair_part(part, holder, bundles[bundles.size - 1].ranking, statuses, one_vote)
-
-  claim is_fair_worth(
-    worth + bundles[bundles.size - 1].size * part,
-    holder,
-    bundles,
-    statuses,
-    one_vote,
-  )
-}

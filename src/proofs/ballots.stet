@@ -6,24 +6,14 @@ proof fn merged_one_way(a: [Bundle], b: [Bundle]) {
 
   claim a == b
 
-  if a.last() is some(last) {
-    is_listed(last.ranking, a)
-    is_listed(last.ranking, b)
-  }
+  if a.last() is some(last) { is_listed(last.ranking, b) }
 
   if b.last() is some(last) {
     is_listed(last.ranking, a)
     is_listed(last.ranking, b)
   }
 
-  if a.size > 0 and b.size > 0 {
-    spec last = a[a.size - 1]
-    prove last.ranking == b[b.size - 1].ranking
-    is_listed(last.ranking, a[..a.size - 1])
-    is_listed(last.ranking, b[..b.size - 1])
-    prove last == b[b.size - 1]
-    merged_one_way(a[..a.size - 1], b[..b.size - 1])
-  }
+  if a.size > 0 and b.size > 0 { merged_one_way(a[..a.size - 1], b[..b.size - 1]) }
 }
 
 proof fn is_listed(ranking: [Candidate], bundles: [Bundle]) {

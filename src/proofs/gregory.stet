@@ -54,14 +54,6 @@ proof fn round_is_counted(
 
   spec all = rounds + [round]
   worths_agree(piles.parcels, bundles, all, precision, none)
-  prove every candidate in 0..piles.kept.size {
-    worth_held(piles.parcels, candidate) == worth_with(candidate, bundles, all, precision)
-  } by {
-    worths_agree(piles.parcels, bundles, all, precision, candidate)
-  }
-
-  prove is_counted(bundles, all, precision)
-  prove every end in 1..=rounds.size { all[..end] == rounds[..end] }
 }
 
 proof fn worths_agree(
@@ -84,8 +76,4 @@ proof fn worths_agree(
       holder,
     )
   }
-}
-
-proof fn holds_nothing(parcels: [Parcel], holder: Candidate) {
-  claim if parcels.all(parcel => parcel.holder != holder) { worth_held(parcels, holder) == 0 }
 }

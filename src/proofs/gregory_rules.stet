@@ -7,19 +7,6 @@ spec fn are_in_turn(rounds: [Round]) -> Bool {
   }
 }
 
-proof fn counted_rounds_are_in_turn(bundles: [Bundle], rounds: [Round], precision: Precision) {
-  require are_all_counted(bundles, rounds, precision), rounds.size > 0
-
-  claim are_in_turn(rounds)
-
-  prove is_counted(bundles, rounds[..1], precision)
-  prove every at in 1..rounds.size {
-    is_due(rounds[at].transfer, rounds[at].statuses, rounds[at - 1])
-  } by {
-    prove is_counted(bundles, rounds[..at + 1], precision)
-  }
-}
-
 proof fn last_round_is_fair(bundles: [Bundle], rounds: [Round], precision: Precision) {
   require are_in_turn(rounds), is_counted(bundles, rounds, precision)
 
@@ -67,17 +54,8 @@ proof fn worth_is_fair(
 
   if bundles.last() is some(last) {
     spec earlier = bundles[..bundles.size - 1]
-    spec place = place_after(last.ranking, rounds, precision)
     worth_is_fair(holder, earlier, rounds, precision)
     place_is_fair(last.ranking, rounds, precision)
-    fair_parts_add_up(
-      worth_with(holder, earlier, rounds, precision),
-      if place.holder == holder { place.value } else { 0 },
-      holder,
-      bundles,
-      statuses,
-      precision.one_vote(),
-    )
   }
 }
 

@@ -18,14 +18,6 @@ proof fn worth_is_fair(holder: Candidate?, bundles: [Bundle], round: Round, prec
     spec earlier = bundles[..bundles.size - 1]
     worth_is_fair(holder, earlier, round, precision)
     part_is_fair(holder, last.ranking, round, precision)
-    fair_parts_add_up(
-      worth_with(holder, earlier, fractions, precision),
-      part_for(holder, last.ranking, fractions, precision),
-      holder,
-      bundles,
-      round.statuses,
-      precision.one_vote(),
-    )
   }
 }
 
