@@ -10,11 +10,15 @@
   adjustment would change no winner's fraction at the chosen number of decimal places.
 - **Which numbers of decimal places make sense?** 1 to 9 are accepted. With 0, a ballot could only
   move on whole or not at all. Beyond 9, a billion ballots wouldn't fit the 64-bit arithmetic.
+- **How much damage can be noticed?** BLT has no checksum, so a change that leaves a well-formed
+  file, such as a lost line of ballots, is counted as it stands. So is a file that's cut off just
+  after a quote inside its title, which still has all of its ballots.
 
 ## Rules that must always hold
 
 1. Every vote is accounted for. In every round, the votes that candidates hold, the votes with no
-   preference left and the fractions lost to rounding add up exactly to the valid ballots.
+   preference left and the fractions lost to rounding add up exactly to the valid ballots. Each
+   ballot follows its own preferences, and nobody holds less than nothing.
 2. Only fractions are lost to rounding: less than one step of the last decimal place for each ballot
    that moves.
 3. The order of the ballots in the file never changes the result.
@@ -23,6 +27,8 @@
    votes.
 6. A tie is decided only by the chosen rule, and the sheet says why.
 7. A damaged or cut-off ballot file is refused, and never counted in part.
+8. A winner had reached the quota, or took one of the last seats when there was one for everyone left.
+9. Every count comes to an end.
 
 ## Other rules that a user would notice
 

@@ -91,25 +91,58 @@ If a lot is needed and neither was given, the sheet stops at that tie and declar
 
 ## What's proved, and what's tested
 
-These are proved:
+The proofs are about the count's record: its rounds, its decisions and their reasons. They start
+once the file's lines and the options have been read, and stop before the record is printed. The
+rules that they compare the code with are in `src/*_rules.stet`, and `tabulate` gathers the claims.
+
+**The papers**
+
+- A ranking has every standing candidate who's marked before any overvote, once each, in the order
+  of their first marks.
+- The count gets each ranking as many times as it was cast. The same papers, in any order and
+  however they're grouped in lines, give the very same ballots, total and counts of mismarks.
+
+**The votes**
 
 - In every round, the candidates' votes, the votes with no preference left and the loss to rounding
   add up exactly to the valid ballots.
+- Nobody holds less than nothing, and a candidate who's out holds nothing once their ballots have
+  moved. A ballot isn't exhausted while it ranks a continuing candidate, and never passes over one.
+  It counts in full for a continuing candidate if everyone above them on it is out.
+- Under Gregory, every round's figures are what following each ballot by [the rules](#the-rules)
+  gives. Under Meek, they're what the round's fractions make of each ballot, and another adjustment
+  would change no fraction. Each adjustment follows the rule, but that a round's fractions come from
+  the last round's by just those adjustments is only tested.
 - Each share is rounded in the chosen direction. A Gregory surplus loses or gains less than one step
   of the last place for each ballot that moves, and never gains when rounding down. Eliminations and
   Meek rounds lose nothing.
-- Once they've been read, the same lines of valid ballots give the count the very same input,
-  whatever their order.
+
+**The decisions**
+
+- Every round's quota is the one that the rules give.
+- A winner had reached the quota in the round that elected them, and no continuing candidate had
+  more votes, or else there was a seat for everyone who was left.
+- An eliminated candidate had the fewest votes, no continuing candidate had a quota, and no surplus
+  was waiting to move. The Gregory surplus that moves is the largest.
+- A choice has a recorded reason exactly if there was a tie. The reason names all who were tied,
+  cites the rounds that the chosen rule calls for, and says what their figures show. The lot decides
+  only among those whom the rule leaves tied, and by its order.
+- A lot lists everyone who stands, once. A count that has one never stops at a tie, and a count
+  without one stops only at a tie that the rule can't break.
 - A finished count elects as many candidates as there are seats, or everyone who stands if that's
-  fewer. A count that has a lot never stops at a tie.
-- An eliminated candidate is below the quota, and no continuing candidate has fewer votes.
-- Meek's adjustments come to an end. No time is promised: a million ballots for 40 candidates take
-  about 3 seconds, but a contrived ring of winners who each have one spare vote in many millions can
+  fewer.
+- Every count comes to an end. No time is promised: a million ballots for 40 candidates take about 3
+  seconds by Meek, but a contrived ring of winners who each have one spare vote in many millions can
   take minutes or more.
 
-The rest is only tested: reading the file, the quota, where each ballot goes, who's elected, which
-tied candidate is picked and why, and the printed text. On generated elections, the printed figures
-and winners are compared with a separate ballot-by-ballot model, and checked for adding up, for
-being the same after a shuffle, and for giving a group of voters the seats that its quotas earn. A
-script counts a billion ballots. Indexes and overflow are checked at run time where they aren't
-proved, and a failed check ends the program without a sheet.
+**Checked at run time.** Indexes, overflow and the functions' `require` lines are checked where they
+aren't proved, and a failed check ends the program without a sheet. It isn't proved that none fails,
+so that's one of the ways in which a count could end.
+
+**Only tested.** That's reading the file and the options, refusing a damaged file, which mismarks a
+paper has, the order that `--lot` or `--seed` gives, and the printed text, including its ballot
+values and numbers of adjustments. Generated elections have mismarks, and any lot or none. Their
+printed figures, reasons, counts of mismarks and winners are compared with a separate
+ballot-by-ballot model. They're also checked for adding up, for being the same after a shuffle, and
+for giving a group of voters the seats that its quotas earn. A script counts a billion ballots. The
+model and the claims both follow this page, and neither has been compared with a published count.
