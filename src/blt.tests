@@ -46,6 +46,13 @@ test "a file that's cut off anywhere is refused" {
   expect parse(club.bytes[..each(0..club.size)]) fails Problem { .. }
 }
 
+test "a comment can't hide the ballots after it" {
+  // The second box's lines end with CR alone, or a crash has left zeros in place of them.
+  second_box = each("# Box 2\r9 2 0\r1 1 0\r", "# Box" + "\u{0}".repeat(14))
+  expect refusal("2 1\n3 1 0\n{second_box}\n0\n\"Ada\"\n\"Bo\"\n\"Club\"")
+    == "3: a comment has a control character, or a line ending other than LF or CR LF"
+}
+
 test "a wrong header or withdrawal is refused" {
   expect refusal("") == "the file ends before the numbers of candidates and seats"
   expect refusal(each("3", "3 0", "0 1", "3 2 1", "3 x", "3 99999999999999999999"))
