@@ -53,6 +53,36 @@ test "a comment can't hide the ballots after it" {
     == "3: a comment has a control character, or a line ending other than LF or CR LF"
 }
 
+// Returns the club's file with a comment on every line, and another ending on some of them.
+fn commented_club(ending: Str = "\n", first: Int = 0, last: Int = 0) -> Text {
+  var text = ""
+  for at, line in club.lines() {
+    text += "{line} #\tchecked{if first <= at <= last { ending } else { "\n" }}"
+  }
+
+  text
+}
+
+// These are all of the line endings that Unicode has, and the one that a double conversion leaves.
+test "however some of its lines end, a file is read whole or refused" {
+  ending = each("\n", "\r\n", "\r\r\n", "\r", "\u{b}", "\u{c}", "\u{85}", "\u{2028}", "\u{2029}")
+  lines = club.lines().size
+  for first in 0..lines {
+    for last in first..lines {
+      file = commented_club(ending, first, last)
+      if ending.ends_with("\n") or refusal(file) == "accepted" { expect parse(file) == parse(club) }
+    }
+  }
+}
+
+test "a file with zeros in place of any part is refused" {
+  var input = commented_club().into_bytes()
+  for at in each(0..input.size)..input.size {
+    input[at] = 0
+    expect parse(input) fails Problem { .. }
+  }
+}
+
 test "a wrong header or withdrawal is refused" {
   expect refusal("") == "the file ends before the numbers of candidates and seats"
   expect refusal(each("3", "3 0", "0 1", "3 2 1", "3 x", "3 99999999999999999999"))
