@@ -34,6 +34,8 @@
 
 - Candidates' names have to differ by more than case. Names, the title and the seed can't be blank or
   hold control characters.
+- A file is refused if a comment holds another kind of line ending, or an ASCII control character
+  other than a tab.
 - A line's number of ballots is a whole number, and at least 1.
 - An overvote ends a ballot even if all but one of its candidates have withdrawn or been ranked
   already. `2=2` is just a mark for candidate 2.

@@ -24,8 +24,8 @@ that can't be read, 3 for a tie that needs a lot, and 4 if the sheet couldn't be
 
 ## The ballot file
 
-The file is UTF-8 text in the BLT format, with one item on each line. Blank lines are ignored, and
-`#` outside quotes begins a comment.
+The file is UTF-8 text in the BLT format, with one item on each line. Lines end with LF or CR LF.
+Blank lines are ignored, and `#` outside quotes begins a comment.
 
     4 2          # Four candidates, numbered from 1, and two seats.
     -2           # Optional: candidate 2 has withdrawn.

@@ -40,8 +40,12 @@ fn Reader.problem(self, message: Str) -> Problem { Problem { line: @line_number,
 fn Reader.peek(edit self) -> Text? {
   while @lines.get(@next) is some(line) {
     @line_number = @next + 1
-    content = without_comment(line).trim()
-    if not content.is_empty() { return content }
+    (content, comment) = split_comment(line.trim())
+    if comment.char_list().any(may_hide_lines) {
+      fail @problem("a comment has a control character, or a line ending other than LF or CR LF")
+    }
+
+    if not content.is_empty() { return content.trim() }
     @next += 1
   }
 
@@ -54,14 +58,19 @@ fn Reader.read_line(edit self, expected: Str) -> Text {
   line
 }
 
-fn without_comment(line: Str) -> Str {
+fn split_comment(line: Str) -> (Str, Str) {
   var is_quoted = false
   for at, byte in line.bytes {
     if byte == '"' { is_quoted = not is_quoted }
-    if byte == '#' and not is_quoted { return line[..at] }
+    if byte == '#' and not is_quoted { return (line[..at], line[at..]) }
   }
 
-  line
+  (line, "")
+}
+
+// A comment that runs on past another system's line ending, or into damage, may hold ballots.
+fn may_hide_lines(char: Char) -> Bool {
+  (char < ' ' and char != '\t') or char is '\u{7f}' | '\u{85}' | '\u{2028}' | '\u{2029}'
 }
 
 fn Reader.read_header(edit self) -> (Size, Seats) {
