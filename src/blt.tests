@@ -111,6 +111,20 @@ test "wrong names are refused" {
   expect refusal(start + "\"Bo\"\n\"Club\"\n2 1") == "7: nothing may follow the election's title"
 }
 
+test "a # between a name's or a title's own quotes doesn't begin a comment" {
+  election = parse("""
+    2 1
+    1 1 0
+    0
+    "Ann "#1" Lee"
+    "Bo"
+    "Vote for the "#1 Fan" of 2026"
+    """)
+
+  expect election.names[0] == `Ann "#1" Lee`
+  expect election.title == `Vote for the "#1 Fan" of 2026`
+}
+
 test "a file with nothing to count is refused" {
   expect refusal("1 1\n3 0\n0\n\"Ada\"\n\"Club\"") == "there are no valid ballots"
   expect parse([0xff]) fails Problem { message: "the file isn't UTF-8 text", .. }
