@@ -125,6 +125,26 @@ test "a # between a name's or a title's own quotes doesn't begin a comment" {
   expect election.title == `Vote for the "#1 Fan" of 2026`
 }
 
+// Makes a file in which this line is both the only candidate's name and the title.
+fn file_naming(line: Str) -> Text { "1 1\n1 1 0\n0\n{line}\n{line}" }
+
+const words: List<Text> = ["Ann", "#1", `"Ace"`, `"#1"`, `"the #1"`, `("#1")`]
+const comments: List<Text> = ["", " # sitting", `  #known as "Al"`, ` # "#2" last year`, ` # 5'11"`]
+
+test "a name or a title is read as it was written, whatever comment follows it" {
+  name = [each(words), each(words), each(words)].first_items(each(1..=3)).join(" ")
+  election = parse(file_naming("\"{name}\"{each(comments)}"))
+  expect election.names == [name] and election.title == name
+}
+
+// A lone quote is part of some names, such as Hebrew abbreviations.
+test "a name with a lone quote is read as it was written, or refused if its end is unclear" {
+  name = each(`ש"ס`, `The 12" Party`)
+  expect parse(file_naming("\"{name}\"{each("", " # sitting", "#sitting")}")).names == [name]
+  expect refusal(file_naming("\"{name}\" # known as \"Al\""))
+    == "4: the quotes don't show where a comment begins, so give it a line of its own"
+}
+
 test "a file with nothing to count is refused" {
   expect refusal("1 1\n3 0\n0\n\"Ada\"\n\"Club\"") == "there are no valid ballots"
   expect parse([0xff]) fails Problem { message: "the file isn't UTF-8 text", .. }
