@@ -34,6 +34,8 @@
 
 - Candidates' names have to differ by more than case. Names, the title and the seed can't be blank or
   hold control characters.
+- Where a name could end at several quotes, it ends at the first that leaves its quotes in pairs, and
+  the rest is a comment. If none does, the file is refused.
 - A file is refused if a comment holds another kind of line ending, or an ASCII control character
   other than a tab.
 - A line's number of ballots is a whole number, and at least 1.

@@ -40,6 +40,8 @@ Blank lines are ignored, and `#` outside quotes begins a comment.
     "Dee"
     "The election's title"
 
+A name or the title may have quotes of its own, as in `"Ann "#1" Lee"`.
+
 A file may hold up to a billion ballots. One that breaks the format, names an unknown candidate or
 has no valid ballot is refused whole. Voters' own mistakes are handled as below, and the sheet says
 how many ballots had each.

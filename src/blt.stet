@@ -40,7 +40,7 @@ fn Reader.problem(self, message: Str) -> Problem { Problem { line: @line_number,
 fn Reader.peek(edit self) -> Text? {
   while @lines.get(@next) is some(line) {
     @line_number = @next + 1
-    (content, comment) = split_comment(line.trim())
+    (content, comment) = @split_comment(line.trim())
     if comment.char_list().any(may_hide_lines) {
       fail @problem("a comment has a control character, or a line ending other than LF or CR LF")
     }
@@ -58,14 +58,37 @@ fn Reader.read_line(edit self, expected: Str) -> Text {
   line
 }
 
-fn split_comment(line: Str) -> (Str, Str) {
-  var is_quoted = false
-  for at, byte in line.bytes {
-    if byte == '"' { is_quoted = not is_quoted }
-    if byte == '#' and not is_quoted { return (line[..at], line[at..]) }
+fn Reader.split_comment(self, line: Str) -> (Str, Str) {
+  end = if line.starts_with("\"") { @end_of_quoted(line) } else { line.find_or_end('#') }
+  (line[..end], line[end..])
+}
+
+// A name may have quotes and # of its own, so several quotes may look like its last. Then it ends
+// at the first of them that makes a pair.
+fn Reader.end_of_quoted(self, line: Str) -> Size {
+  var ends = List<Size>(), is_paired = false
+  for at in 1..line.size {
+    if line[at] != '"' { continue }
+    is_paired = not is_paired
+    if not may_be_last_quote(line, at) { continue }
+    if is_paired { return at + 1 }
+    ends.push(at + 1)
   }
 
-  (line, "")
+  if ends.size > 1 {
+    fail @problem("the quotes don't show where a comment begins, so give it a line of its own")
+  }
+
+  ends.first() else line.size
+}
+
+// Only a comment may follow the last quote. The second quote of "Ann "#1" Lee" begins a word, so
+// its # isn't one.
+fn may_be_last_quote(line: Str, at: Size) -> Bool {
+  rest = line[at + 1..]
+  begins_word = at == 1 or line[at - 1] is ' ' | '(' | '[' | '/' | '-'
+  if rest.starts_with("#") { return not begins_word }
+  rest.is_empty() or rest.trim_start().starts_with("#")
 }
 
 // A comment that runs on past another system's line ending, or into damage, may hold ballots.

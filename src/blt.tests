@@ -129,7 +129,15 @@ test "a # between a name's or a title's own quotes doesn't begin a comment" {
 fn file_naming(line: Str) -> Text { "1 1\n1 1 0\n0\n{line}\n{line}" }
 
 const words: List<Text> = ["Ann", "#1", `"Ace"`, `"#1"`, `"the #1"`, `("#1")`]
-const comments: List<Text> = ["", " # sitting", `  #known as "Al"`, ` # "#2" last year`, ` # 5'11"`]
+
+const comments: List<Text> = [
+  "",
+  " # sitting",
+  `  #known as "Al"`,
+  `#known as "Al"`,
+  ` # "#2" last year`,
+  ` # 5'11"`,
+]
 
 test "a name or a title is read as it was written, whatever comment follows it" {
   name = [each(words), each(words), each(words)].first_items(each(1..=3)).join(" ")
