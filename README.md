@@ -112,9 +112,8 @@ rules that they compare the code with are in `src/*_rules.stet`, and `tabulate` 
   moved. A ballot isn't exhausted while it ranks a continuing candidate, and never passes over one.
   It counts in full for a continuing candidate if everyone above them on it is out.
 - Under Gregory, every round's figures are what following each ballot by [the rules](#the-rules)
-  gives. Under Meek, they're what the round's fractions make of each ballot, and another adjustment
-  would change no fraction. Each adjustment follows the rule, but that a round's fractions come from
-  the last round's by just those adjustments is only tested.
+  gives. Under Meek, they're what the round's fractions make of each ballot. Those fractions come
+  from the last round's by just the rule's adjustments, and another adjustment would change none.
 - Each share is rounded in the chosen direction. A Gregory surplus loses or gains less than one step
   of the last place for each ballot that moves, and never gains when rounding down. Eliminations and
   Meek rounds lose nothing.
@@ -143,8 +142,8 @@ so that's one of the ways in which a count could end.
 
 **Only tested.** That's reading the file and the options, refusing a damaged file, which mismarks a
 paper has, the order that `--lot` or `--seed` gives, and the printed text, including its ballot
-values and numbers of adjustments. Generated elections have mismarks, and any lot or none. Their
-printed figures, reasons, counts of mismarks and winners are compared with a separate
-ballot-by-ballot model. They're also checked for adding up, for being the same after a shuffle, and
-for giving a group of voters the seats that its quotas earn. A script counts a billion ballots. The
-model and the claims both follow this page, and neither has been compared with a published count.
+values. Generated elections have mismarks, and any lot or none. Their printed figures, reasons,
+counts of mismarks and winners are compared with a separate ballot-by-ballot model. They're also
+checked for adding up, for being the same after a shuffle, and for giving a group of voters the
+seats that its quotas earn. A script counts a billion ballots. The model and the claims both follow
+this page, and neither has been compared with a published count.

@@ -5,7 +5,10 @@ part proofs/meek
 import ./ballots { Ballots, Bundle }
 import ./count { Count, Status, how_many }
 import ./marks { Candidate }
-import ./meek_rules { fractions_in, is_counted, part_for, worth_with }
+import ./meek_rules {
+  adjusted, are_all_adjusted, carried_over, fractions_in, is_adjusted_from, is_counted, votes_with,
+  part_for, worth_with,
+}
 import ./precision { Precision }
 import ./round { Round, Settling, Tally, votes_of }
 import ./ties { NeedsLot }
@@ -23,6 +26,7 @@ pub fn run(edit count: Count, ballots: Ballots, precision: Precision) {
   claim every round in count.rounds { round.tally.lost == 0 }
   claim every round in count.rounds { is_quota(round.quota, round.tally.votes.sum(), count.seats) }
   claim every round in count.rounds { is_counted(ballots.bundles, round, precision) }
+  claim are_all_adjusted(ballots.bundles, count.rounds, count.seats, precision)
 
   var keep = List.filled(count.statuses.size, precision.one_vote())
   first = settle(edit keep, count, ballots, precision, none)
@@ -32,6 +36,12 @@ pub fn run(edit count: Count, ballots: Ballots, precision: Precision) {
   count.add_round(Round { ..first, transfer: :first_preferences })
   while count.vacancies() > 0 {
     invariant only_winners_pass_on(keep, count.statuses, precision.one_vote())
+    invariant are_all_adjusted(ballots.bundles, count.rounds, count.seats, precision)
+
+    // The next round starts from the fractions that the last one recorded.
+    invariant count.rounds.last() is some(round)
+      and carried_over(fractions_in(round, precision), count.statuses)
+        == carried_over(keep, count.statuses)
     invariant count.vacancies() <= vacancies_when_settled
     invariant count.rounds.last() is some(round)
       and vacancies_when_settled == count.seats_to_fill - how_many(round.statuses, :elected)
@@ -45,7 +55,10 @@ pub fn run(edit count: Count, ballots: Ballots, precision: Precision) {
     loser: Candidate? = if has_new_winner { none } else { count.eliminate_lowest() }
     vacancies_when_settled = count.vacancies()
     prove how_many(count.statuses, :continuing) + vacancies_when_settled < measure
-    count.add_round(settle(edit keep, count, ballots, precision, loser))
+    spec before = keep
+    next = settle(edit keep, count, ballots, precision, loser)
+    proof round_is_adjusted(before, next, ballots.bundles, count.rounds, count.seats, precision)
+    count.add_round(next)
     prove how_many(count.statuses, :continuing) + vacancies_when_settled < measure
   }
 }
@@ -75,6 +88,8 @@ fn settle(
 
   claim only_winners_pass_on(keep, count.statuses, precision.one_vote())
   claim is_counted(ballots.bundles, result, precision)
+  claim is_adjusted_from(old keep, result, ballots.bundles, count.seats, precision)
+  claim fractions_in(result, precision) == carried_over(keep, count.statuses)
   claim result.tally.accounts_for(ballots.total * precision.one_vote())
   claim result.tally.lost == 0
   claim result.statuses == count.statuses
@@ -84,13 +99,18 @@ fn settle(
 
   paths = paths_of(ballots, count.statuses)
   winners = count.with_status(:elected)
+  spec start = carried_over(keep, count.statuses)
   var adjustments = 0
   loop {
     invariant keep.all(fraction => fraction >= 0)
     invariant only_winners_pass_on(keep, count.statuses, precision.one_vote())
+    invariant adjustments >= 0
+      and carried_over(keep, count.statuses)
+        == adjusted(start, adjustments, ballots.bundles, count.statuses, count.seats, precision)
     decreases keep.sum()
 
     tally = distribute(paths, keep, precision)
+    proof votes_are_counted(tally.votes, ballots.bundles, count.statuses, keep, precision)
     quota = tally.votes.sum() / (count.seats + 1) + 1
     if not lower_fractions(edit keep, winners, tally.votes, quota, precision) {
       fractions = winners.map(winner => (winner, keep[winner]))

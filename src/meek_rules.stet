@@ -3,10 +3,13 @@
 part proofs/meek_rules
 
 import ./ballots { Bundle }
+import ./count { Status }
 import ./marks { Candidate }
 import ./precision { Precision }
 import ./round { Round, Tally, votes_of }
-import ./vote_rules { favorite, first_continuing, is_fair_part, is_fair_to_voters, is_fair_worth }
+import ./vote_rules {
+  favorite, first_continuing, is_fair_part, is_fair_to_voters, is_fair_worth, status_of,
+}
 
 // Returns the fraction that each candidate keeps. A winner's is the one that the round records.
 pub spec fn fractions_in(round: Round, precision: Precision) -> [Int] {
@@ -64,6 +67,72 @@ pub spec fn is_counted(bundles: [Bundle], round: Round, precision: Precision) ->
         precision.exact_share(fractions[candidate], round.quota, votes) == fractions[candidate]
       }
     }
+}
+
+// A round starts from the fractions of the one before, except that whoever is out keeps nothing.
+pub spec fn carried_over(fractions: [Int], statuses: [Status]) -> [Int] {
+  range_list(0, statuses.size).map(candidate => {
+    if statuses[candidate] is :elected | :continuing { votes_of(fractions, candidate) } else { 0 }
+  })
+}
+
+pub spec fn votes_with(bundles: [Bundle], fractions: [Int], precision: Precision) -> [Int] {
+  range_list(0, fractions.size).map(candidate => {
+    worth_with(Candidate.of(candidate), bundles, fractions, precision)
+  })
+}
+
+// Returns the fractions after this many adjustments.
+pub spec fn adjusted(
+  start: [Int],
+  adjustments: Int,
+  bundles: [Bundle],
+  statuses: [Status],
+  seats: Size,
+  precision: Precision,
+) -> [Int] {
+  if adjustments <= 0 { return start }
+  before = adjusted(start, adjustments - 1, bundles, statuses, seats, precision)
+  votes = votes_with(bundles, before, precision)
+  quota = votes.sum() / (seats + 1) + 1
+  range_list(0, before.size).map(candidate => {
+    if status_of(statuses, candidate) == :elected and votes_of(votes, candidate) > quota {
+      precision.exact_share(before[candidate], quota, votes_of(votes, candidate))
+    } else {
+      before[candidate]
+    }
+  })
+}
+
+// Nothing lowers a fraction but the adjustments that the round records.
+pub spec fn is_adjusted_from(
+  earlier: [Int],
+  round: Round,
+  bundles: [Bundle],
+  seats: Size,
+  precision: Precision,
+) -> Bool {
+  opaque
+
+  :settling(settling) = round.transfer else return false
+  start = carried_over(earlier, round.statuses)
+  fractions_in(round, precision)
+    == adjusted(start, settling.adjustments, bundles, round.statuses, seats, precision)
+}
+
+pub spec fn are_all_adjusted(
+  bundles: [Bundle],
+  rounds: [Round],
+  seats: Size,
+  precision: Precision,
+) -> Bool {
+  opaque
+
+  claim if rounds.size <= 1 { result }
+
+  every at in 1..rounds.size {
+    is_adjusted_from(fractions_in(rounds[at - 1], precision), rounds[at], bundles, seats, precision)
+  }
 }
 
 pub proof fn counted_round_is_fair(bundles: [Bundle], round: Round, precision: Precision) {

@@ -53,6 +53,12 @@ pub fn tabulate(election: Election, rules: Rules) -> Outcome {
     }
   }
 
+  claim if rules.method == :meek {
+    meek_rules.are_all_adjusted(
+      election.ballots.bundles, result.count.rounds, election.seats, rules.precision,
+    )
+  }
+
   claim every round in result.count.rounds {
     is_fair_to_voters(election.ballots.bundles, round, rules.precision.one_vote())
   }

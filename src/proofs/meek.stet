@@ -114,3 +114,42 @@ proof fn round_is_counted(round: Round, bundles: [Bundle], keep: [Int], precisio
     paths_are_enough(candidate, bundles, round.statuses, fractions, keep, precision)
   }
 }
+
+proof fn votes_are_counted(
+  votes: [Int],
+  bundles: [Bundle],
+  statuses: [Status],
+  keep: [Int],
+  precision: Precision,
+) {
+  require only_winners_pass_on(keep, statuses, precision.one_vote()), votes.size == keep.size
+  require every candidate, held in votes {
+    held == worth_by_path(candidate, bundles, statuses, keep, precision)
+  }
+
+  claim votes == votes_with(bundles, carried_over(keep, statuses), precision)
+
+  spec fractions = carried_over(keep, statuses)
+  prove every candidate, held in votes {
+    held == worth_with(candidate, bundles, fractions, precision)
+  } by {
+    paths_are_enough(candidate, bundles, statuses, fractions, keep, precision)
+  }
+}
+
+proof fn round_is_adjusted(
+  keep: [Int],
+  next: Round,
+  bundles: [Bundle],
+  rounds: [Round],
+  seats: Size,
+  precision: Precision,
+) {
+  require are_all_adjusted(bundles, rounds, seats, precision)
+  require is_adjusted_from(keep, next, bundles, seats, precision)
+  require rounds.last() is some(last)
+    and carried_over(fractions_in(last, precision), next.statuses)
+      == carried_over(keep, next.statuses)
+
+  claim are_all_adjusted(bundles, rounds + [next], seats, precision)
+}
