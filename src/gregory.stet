@@ -33,6 +33,8 @@ pub fn run(edit count: Count, ballots: Ballots, precision: Precision) {
   while count.vacancies() > 0 {
     // No move changes the total, which is why every round adds up.
     invariant piles.total() == count.total
+
+    // The latest round shows the piles as they are, so the next move is decided on their figures.
     invariant count.rounds.last() is some(round)
       and round.quota == quota
       and piles.are_counted_in(round.tally)

@@ -8,10 +8,7 @@ proof fn merged_one_way(a: [Bundle], b: [Bundle]) {
 
   if a.last() is some(last) { is_listed(last.ranking, b) }
 
-  if b.last() is some(last) {
-    is_listed(last.ranking, a)
-    is_listed(last.ranking, b)
-  }
+  if b.last() is some(last) { is_listed(last.ranking, a) }
 
   if a.size > 0 and b.size > 0 { merged_one_way(a[..a.size - 1], b[..b.size - 1]) }
 }
