@@ -70,10 +70,11 @@ kept of each ballot is rounded and exactly the rest moves on, so the loss to rou
 The quota is the votes that candidates hold ÷ (seats + 1), rounded down, plus one step of the last
 decimal place. The fraction of each winner above the quota is multiplied by quota ÷ their votes and
 rounded, and the ballots are counted again, until no fraction changes. That's one round. A fraction
-never rises, so rounding can leave a winner below the quota.
+never rises, so rounding can leave a winner below the quota, even with nothing. It can also leave
+them above it, with a surplus that doesn't move before the next elimination.
 
 Rounding applies to each ballot, so its effect grows with their number. With few places it can
-change who wins.
+change who wins. With any number, it can separate candidates who'd otherwise be tied.
 
 ### Ties
 
@@ -123,18 +124,19 @@ rules that they compare the code with are in `src/*_rules.stet`, and `tabulate` 
 - Every round's quota is the one that the rules give.
 - A winner had reached the quota in the round that elected them, and no continuing candidate had
   more votes, or else there was a seat for everyone who was left.
-- An eliminated candidate had the fewest votes, no continuing candidate had a quota, and no surplus
-  was waiting to move. The Gregory surplus that moves is the largest.
-- A choice has a recorded reason exactly if there was a tie. The reason names all who were tied,
-  cites the rounds that the chosen rule calls for, and says what their figures show. The lot decides
-  only among those whom the rule leaves tied, and by its order.
+- An eliminated candidate had the fewest votes, and no continuing candidate had a quota. Under
+  Gregory, no surplus was waiting to move, and the one that moves is the largest. Under Meek, the
+  count had settled, though rounding may have left a winner some surplus.
+- A choice has a recorded reason exactly if there was a tie to break. The reason names all who were
+  tied, cites the rounds that the chosen rule calls for, and says what their figures show. The lot
+  decides only among those whom the rule leaves tied, and by its order.
 - A lot lists everyone who stands, once. A count that has one never stops at a tie, and a count
   without one stops only at a tie that the rule can't break.
 - A finished count elects as many candidates as there are seats, or everyone who stands if that's
   fewer.
-- Every count comes to an end. No time is promised: a million ballots for 40 candidates take about 3
-  seconds by Meek, but a contrived ring of winners who each have one spare vote in many millions can
-  take minutes or more.
+- Every count comes to an end. No time is promised. A million ballots for 40 candidates take about 3
+  seconds by Meek, but 100,000 can take 5 minutes if a slate of winners who pass votes to each other
+  has almost none to spare.
 
 **Checked at run time.** Indexes, overflow and the functions' `require` lines are checked where they
 aren't proved, and a failed check ends the program without a sheet. It isn't proved that none fails,
