@@ -36,6 +36,39 @@ test "the officials choose the places, the rounding and the rule for ties" with 
   })
 }
 
+// With one place, Bo is eliminated while Ada holds the surplus that would elect Bo.
+test "a Meek count whose few places elect the wrong person ends with a warning" with scenarios {
+  with_tool(() => {
+    input = "3 2\n369 1 2 0\n305 2 0\n326 3 0\n5 0\n0\n\"Ada\"\n\"Bo\"\n\"Cy\"\n\"Board\"\n"
+    ran = run_command("--method meek --places 1 -", input: input)
+    expect ran.exit_code == 0 and ran.stderr == ""
+    expect ran.stdout.ends_with(
+      "\nElected\n  Ada  in round 1\n  Cy   in round 3\n\nWARNING: rounding may have changed the "
+        + "result. A Meek count of 1000 valid ballots needs --places 3 or more.\n"
+    )
+
+    expect run_command("--method meek --places 3 -", input: input).stdout
+      .ends_with("\nElected\n  Ada  in round 1\n  Bo   in round 2\n")
+    expect run_command("--method gregory --places 1 -", input: input).stdout
+      .ends_with("\nElected\n  Ada  in round 1\n  Cy   in round 3\n")
+  })
+}
+
+test "the warning follows NO RESULT, and leaves the exit code and the message alone"
+    with scenarios {
+  with_tool(() => {
+    input = "3 2\n401 1 0\n300 2 0\n300 3 0\n0\n\"Ada\"\n\"Bo\"\n\"Cy\"\n\"Board\"\n"
+    ran = run_command("--method meek --places 3 --rounding down -", input: input)
+    expect ran.exit_code == 3
+    expect ran.stderr
+      == "tally: only a lot can break a tie: draw one, and count again with --lot or --seed\n"
+    expect ran.stdout.ends_with(
+      "\nNO RESULT: only a lot can separate Bo and Cy.\n\nWARNING: rounding may have changed the "
+        + "result. A Meek count of 1001 valid ballots needs --places 4 or more.\n"
+    )
+  })
+}
+
 test "a wrong ballot file exits with 1, and prints no sheet" with scenarios {
   with_tool(() => {
     stderr = "tally: wrong.blt:2: expected a candidate's number from 1 to 2, but found \"3\"\n"
