@@ -106,6 +106,7 @@ fn read_back(text: Str) -> Answer {
     }
 
     if block.starts_with("Elected") { answer.winners = lines[1..].map(candidate_named).sorted() }
+    if block.starts_with("WARNING") { answer.warning = block }
     if block.starts_with("  Candidate") {
       var votes = List.filled(candidates, 0)
       for line in lines[1..lines.size - 3] { votes[candidate_named(line)] = last_figure(line) }
@@ -137,7 +138,7 @@ fn Setup.modeled(self, lines: [Line]) -> Answer {
   })
 }
 
-test "every printed figure, reason and winner matches a plain model" (
+test "every printed figure, reason, winner and warning matches a plain model" (
   setup: Setup,
   lines: List<Line>,
 ) {
@@ -280,4 +281,29 @@ test "voters who rank a slate first win a seat for each quota that they make up"
       expect winners.count(winner => slate.has(winner)) >= min(size, (voters - 1) / quota)
     }
   }
+}
+
+// A very close count can turn on rounding without a warning, so the elections come from a fixed
+// seed. The test checks that rounding did change some of them.
+test "where few places change who wins a large Meek count, the sheet warns" {
+  rounding = each(Rounding.all)
+  var rng = random.new(1), changed = 0
+  for _ in 0..40 {
+    lines = List.filled_by(300, _ => {
+      var marks: List<Candidate> = List.filled_by(3, _ => rng.below(candidates))
+      if rng.below(3) == 0 { marks[0] = 0 }  // A front runner has a surplus to round.
+      Line { voters: 1 + rng.below(9), marks }
+    })
+
+    setup = Setup { seats: 2 + rng.below(2), method: :meek, rounding, ties: :lot, has_lot: true }
+    winners = read_back(Setup { ..setup, places: 9 }.printed_sheet(lines)).winners
+    for places in 1..=5 {
+      printed = read_back(Setup { ..setup, places }.printed_sheet(lines))
+      if printed.winners == winners { continue }
+      expect printed.warning is not none
+      changed += 1
+    }
+  }
+
+  expect changed > 0
 }

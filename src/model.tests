@@ -21,6 +21,7 @@ pub data Answer {
   reasons: List<(Int, Text)> = [],  // Each line about a tie or a decision, and its round's number.
   transfers: List<Text> = [],  // Each round's heading, and the lines that say how its votes moved.
   winners: List<Int> = [],
+  warning: Text? = none,
 }
 
 // The labels are the rows of the sheet that count this paper.
@@ -92,7 +93,16 @@ pub fn count(contest: Contest) -> Answer {
     reasons: model.reasons,
     transfers: model.transfers,
     winners: model.winners.sorted(),
+    warning: warning(contest),
   }
+}
+
+fn warning(contest: Contest) -> Text? {
+  valid = contest.ballots.size
+  if not contest.is_meek or contest.one_vote >= valid { return none }
+  digits = "{valid - 1}".size
+  "WARNING: rounding may have changed the result. "
+    + "A Meek count of {valid} valid ballots needs --places {digits} or more.\n"
 }
 
 fn Model.fill_seats(edit self) {

@@ -1,4 +1,5 @@
 import ./blt
+import ./precision { Precision, Rounding }
 import ./tabulate { Method, tabulate }
 import ./ties { TieBreaker }
 
@@ -55,4 +56,21 @@ test "withdrawals and seats that can't be filled are reported" {
   text = sheet_for("2 3\n-1\n1 2 0\n0\n\"Ada\"\n\"Bo\"\n\"Club\"", :gregory)
   expect text.contains("Withdrawn       Ada\n")
   expect text.ends_with("  Bo  in round 1\n\nToo few candidates stood to fill 2 more seats.\n")
+}
+
+test "a sheet ends with the warning exactly when it's Meek's and has too few places" {
+  (method, rounding, needed) = (each(Method.all), each(Rounding.all), each(1..=9))
+
+  // These are the fewest and the most valid ballots that need that many places.
+  valid = each(if needed == 1 { 1 } else { 10.pow(needed - 1) + 1 }, 10.pow(needed))
+  election = blt.parse("1 2\n{valid} 1 0\n0\n\"Ada\"\n\"Club\"")
+  warning = "\nWARNING: rounding may have changed the result. "
+    + "A Meek count of {valid} valid ballots needs --places {needed} or more.\n"
+  for places in 1..=9 {
+    breaker = TieBreaker { rule: :backward, lot: none }
+    rules = Rules { method, precision: Precision { places, rounding }, breaker }
+    text = write(election, rules, tabulate(election, rules))
+    expect text.cut_text("Too few candidates stood to fill 1 more seat.\n").1
+      == if method == :meek and places < needed { warning } else { "" }
+  }
 }
