@@ -20,13 +20,15 @@ None.
    well-formed file.
 8. A winner had reached the quota, or took one of the last seats when there was one for everyone left.
 9. Every count comes to an end.
+10. A Meek sheet carries the warning exactly when it has too few places, and the warning changes
+    nothing else.
 
 ## Other rules that a user would notice
 
 - There's no default lot. A count that needs one stops, and asks the officials for it.
 - Rounding up under Gregory makes votes, which the sheet shows as a negative loss.
 - A Meek count has settled when no fraction changes, even where that's slow.
-- Decimal places run from 1 to 9.
+- Decimal places run from 1 to 9. Too few for a Meek count get a warning, and aren't refused.
 - Votes are compared exactly as they're printed, with no margin, so candidates whom only rounding
   separates aren't tied.
 - Damage that leaves a well-formed file, such as a lost line of ballots, is counted as it stands.

@@ -76,6 +76,14 @@ them above it, with a surplus that doesn't move before the next elimination.
 Rounding applies to each ballot, so its effect grows with their number. With few places it can
 change who wins. With any number, it can separate candidates who'd otherwise be tied.
 
+A Meek count has too few places when 10 to the power of the places is less than the number of valid
+ballots. It's counted all the same, with the same exit code, but its sheet ends with a warning that
+gives the fewest places that would be enough:
+
+    WARNING: rounding may have changed the result. A Meek count of 1000 valid ballots needs --places 3 or more.
+
+Gregory never warns. A very close count can turn on rounding even without a warning.
+
 ### Ties
 
 A tie can be over who's eliminated, whose surplus moves first, or who takes the last seat.
@@ -118,6 +126,9 @@ rules that they compare the code with are in `src/*_rules.stet`, and `tabulate` 
 - Each share is rounded in the chosen direction. A Gregory surplus loses or gains less than one step
   of the last place for each ballot that moves, and never gains when rounding down. Eliminations and
   Meek rounds lose nothing.
+- The rule for the warning picks out exactly the Meek counts with too few places, and gives the
+  fewest that are enough. Giving it the number of valid ballots, and printing its answer, are only
+  tested.
 
 **The decisions**
 
@@ -145,7 +156,7 @@ so that's one of the ways in which a count could end.
 **Only tested.** That's reading the file and the options, refusing a damaged file, which mismarks a
 paper has, the order that `--lot` or `--seed` gives, and the printed text, including its ballot
 values. Generated elections have mismarks, and any lot or none. Their printed figures, reasons,
-counts of mismarks and winners are compared with a separate ballot-by-ballot model. They're also
-checked for adding up, for being the same after a shuffle, and for giving a group of voters the
+counts of mismarks, winners and warnings are compared with a separate ballot-by-ballot model. They're
+also checked for adding up, for being the same after a shuffle, and for giving a group of voters the
 seats that its quotas earn. A script counts a billion ballots. The model and the claims both follow
 this page, and neither has been compared with a published count.

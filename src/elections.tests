@@ -288,7 +288,7 @@ test "voters who rank a slate first win a seat for each quota that they make up"
 test "where few places change who wins a large Meek count, the sheet warns" {
   rounding = each(Rounding.all)
   var rng = random.new(1), changed = 0
-  for _ in 0..40 {
+  for _ in 0..100 {
     lines = List.filled_by(300, _ => {
       var marks: List<Candidate> = List.filled_by(3, _ => rng.below(candidates))
       if rng.below(3) == 0 { marks[0] = 0 }  // A front runner has a surplus to round.

@@ -1,11 +1,12 @@
 // Counts an election under the rules that the officials chose.
+import ./ballots { max_ballots }
 import ./count { Count, Status, how_many }
 import ./election { Election }
 import ./gregory
 import ./gregory_rules
 import ./meek
 import ./meek_rules
-import ./precision { Precision }
+import ./precision { Places, Precision }
 import ./ties { NeedsLot, TieBreaker }
 import ./vote_rules { is_fair_to_voters }
 
@@ -19,6 +20,20 @@ pub data Rules {
   precision: Precision,
   breaker: TieBreaker,
   seed: Text? = none,  // What the lot was drawn from, if it wasn't drawn by hand.
+}
+
+// Returns the fewest places that are enough for this many valid ballots, if the rules have too few.
+// With too few, one step of a winner's fraction can be worth more than a whole vote.
+pub fn Rules.places_needed(self, ballots: Int) -> Places? {
+  require ballots <= max_ballots
+
+  claim (result is not none) == (@method == :meek and 10.power(@precision.places) < ballots)
+  claim if result is some(places) { 10.power(places - 1) < ballots <= 10.power(places) }
+
+  if @method != :meek or @precision.one_vote() >= ballots { return none }
+  var places: Places = @precision.places + 1
+  while 10.pow(places) < ballots { places += 1 }
+  places
 }
 
 // A count that needs a lot has stopped at that tie, and holds the rounds up to it.

@@ -17,10 +17,10 @@ for _ in range(LINES):
     lines.append(" ".join(map(str, [BALLOTS // LINES, *ranks, 0])))
 
 
-def count(lines, method, rounding):
+def count(lines, method, rounding, places="9"):
     names = [f'"Candidate{number}"' for number in numbers]
     text = "\n".join([f"{CANDIDATES} {SEATS}", *lines, "0", *names, '"Largest"'])
-    options = ["--method", method, "--places", "9", "--rounding", rounding, "--seed", "1"]
+    options = ["--method", method, "--places", places, "--rounding", rounding, "--seed", "1"]
     command = [os.environ["PROGRAM"], *options, "-"]
     return subprocess.run(command, input=text, stdout=subprocess.PIPE, text=True, check=True).stdout
 
@@ -40,3 +40,6 @@ for method in ["gregory", "meek"]:
             assert sum(map(last_figure, rows)) == last_figure(total) == BALLOTS * 10**9
         assert blocks[-1].count(" in round ") == SEATS
         assert count(shuffled, method, rounding) == sheet
+
+sheet = count(lines, "meek", "up", places="8")
+assert sheet.endswith(f"A Meek count of {BALLOTS} valid ballots needs --places 9 or more.\n")
