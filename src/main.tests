@@ -80,6 +80,19 @@ test "a wrong ballot file exits with 1, and prints no sheet" with scenarios {
   })
 }
 
+test "two quoted items on a line aren't counted as one name" with scenarios {
+  with_tool(() => {
+    names = each(
+      "\"Ann A\" \"Green\"\n\"Bo B\" \"Red\"\n\"Board\"",
+      "\"Ann\" \"Bo\"\n\"Board\"\n\"Source\"",
+    )
+    stderr = "tally: -:5: the name of candidate 1 looks like two quoted items: give each its own "
+      + "line, or write a party as in \"Ann A (Green)\"\n"
+    expect run_command("--method gregory -", input: "2 1\n3 1 0\n2 2 0\n0\n{names}\n")
+      == CommandResult { exit_code: 1, stderr }
+  })
+}
+
 test "a wrong command exits with 2, and prints no sheet" with scenarios {
   with_tool(() => {
     ran = run_command(
