@@ -139,9 +139,33 @@ const comments: List<Text> = [
   ` # 5'11"`,
 ]
 
+const two_items =
+  "looks like two quoted items: give each its own line, or write a party as in " + `"Ann A (Green)"`
+
 test "a name or a title is read as it was written, whatever comment follows it" {
   name = [each(words), each(words), each(words)].first_items(each(1..=3)).join(" ")
-  election = parse(file_naming("\"{name}\"{each(comments)}"))
+  file = file_naming("\"{name}\"{each(comments)}")
+  if name.contains(`" "`) {
+    expect refusal(file) == "4: the name of candidate 1 {two_items}"
+  } else {
+    election = parse(file)
+    expect election.names == [name] and election.title == name
+  }
+}
+
+test "any two items on one line are refused, as a name or as the title" {
+  items: List<Text> = words + ["", " ", "Ann A"]
+  gap = each(" ", "   ", "\u{a0}", " \u{3000}")
+  line = "\"{each(items)}\"{gap}\"{each(items)}\"{each(comments)}"
+  start = "2 1\n1 1 0\n0\n\"Ada\"\n"
+  expect refusal("{start}{line}\n\"Club\"") == "5: the name of candidate 2 {two_items}"
+  expect refusal("{start}\"Bo\"\n{line}") == "6: the election's title {two_items}"
+}
+
+test "other quotes in a name, and any in a comment, don't make two items" {
+  name = each(`Ann "Nan" Lee`, `Ann ""Nan""`, `Ann""Bo`, `Ann", "Bo`, `"Ann" & "Bo"`, `"Nan"`)
+  padding = each("", " ")
+  election = parse(file_naming("\"{padding}{name}{padding}\"  # was \"Ann\" \"Green\""))
   expect election.names == [name] and election.title == name
 }
 
