@@ -2,7 +2,9 @@
 
 ## Open questions about the spec
 
-None.
+- **Which spaces separate two quoted items?** Here any of Unicode's do, such as a no-break space,
+  since the line looks the same. With anything else between the quotes, or nothing, as in
+  `"Ann","Bo"` or `"Ann""Bo"`, the line is still read as one name.
 
 ## Rules that must always hold
 

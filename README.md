@@ -40,7 +40,9 @@ Blank lines are ignored, and `#` outside quotes begins a comment.
     "Dee"
     "The election's title"
 
-A name or the title may have quotes of its own, as in `"Ann "#1" Lee"`.
+A name or the title may have quotes of its own, as in `"Ann "#1" Lee"`. But two of them with only
+spaces between are taken for two items on one line, and the file is refused. So write a party as
+`"Ann A (Green)"`, and not as `"Ann A" "Green"`.
 
 A file may hold up to a billion ballots. One that breaks the format, names an unknown candidate or
 has no valid ballot is refused whole. Voters' own mistakes are handled as below, and the sheet says

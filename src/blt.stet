@@ -179,5 +179,20 @@ fn Reader.read_quoted(edit self, expected: Str) -> Text {
     fail @problem("{expected} has a control character")
   }
 
+  if has_two_items(text) {
+    fail @problem(
+      "{expected} looks like two quoted items: give each its own line, "
+        + `or write a party as in "Ann A (Green)"`
+    )
+  }
+
   text
+}
+
+// Takes what's inside a line's outer quotes. Two quotes with only spaces between them end one item
+// and begin another.
+fn has_two_items(text: Str) -> Bool {
+  parts = text.split('"').list()
+  parts.size > 2
+    and parts[1..parts.size - 1].any(gap => not gap.is_empty() and unicode.trim(gap).is_empty())
 }
