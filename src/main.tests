@@ -93,6 +93,28 @@ test "two quoted items on a line aren't counted as one name" with scenarios {
   })
 }
 
+test "a name that can't be seen, or told from another, is refused" with scenarios {
+  with_tool(() => {
+    start = "2 1\n3 1 0\n2 2 0\n0\n"
+    input = "{start}\"{each("\u{200b}", "\u{200b} \u{3164}")}\"\n\"Bo\"\n\"Board\"\n"
+    expect run_command("--method gregory -", input: input)
+      == CommandResult { exit_code: 1, stderr: "tally: -:5: the name of candidate 1 is blank\n" }
+
+    ran = run_command("--method gregory -", input: "{start}\"Bo\"\n\"bo\u{200b}\"\n\"Board\"\n")
+    expect ran.exit_code == 1 and ran.stdout == ""
+    expect ran.stderr.starts_with("tally: -:6: another candidate is also called ")
+  })
+}
+
+test "a seed that can't be seen is refused" with scenarios {
+  with_tool(() => {
+    stderr = "tally: --seed: must be one line of text, and not blank (see --help)\n"
+    seed = each("\u{200b}", "\u{2060}", "\u{feff}", "\u{ad}", "\u{3164}\u{a0}")
+    expect run_command("--method gregory --seed {seed} level.blt")
+      == CommandResult { exit_code: 2, stderr }
+  })
+}
+
 test "a wrong command exits with 2, and prints no sheet" with scenarios {
   with_tool(() => {
     ran = run_command(
