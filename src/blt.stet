@@ -9,6 +9,10 @@ import ./papers { Papers }
 pub data Problem { line: Int?, message: Text }
 
 pub fn parse(input: [u8]) -> Election {
+  claim if succeeds {
+    is_legible(result.title) and every name in result.names { is_legible(name) }
+  }
+
   text = input.utf8() else fail Problem { line: none, message: "the file isn't UTF-8 text" }
   var reader = Reader { lines: text.lines() }
   (candidates, seats) = reader.read_header()
@@ -26,6 +30,13 @@ pub fn parse(input: [u8]) -> Election {
   }
 
   Election { title, seats, names, withdrawn, ballots, papers: papers.total, flaws: papers.flaws }
+}
+
+// It's one item, and a reader of the sheet can see it.
+spec fn is_legible(text: Str) -> Bool {
+  not has_two_items(text) and any char in text.char_list() {
+    not char.is_space() and not unicode.is_default_ignorable(char)
+  }
 }
 
 type Reader {

@@ -177,6 +177,75 @@ test "a name with a lone quote is read as it was written, or refused if its end 
     == "4: the quotes don't show where a comment begins, so give it a line of its own"
 }
 
+// Unicode's Default_Ignorable_Code_Point ranges, written out so as not to rely on the library.
+const ignorable_ranges: List<(u32, u32)> = [
+  (0xad, 0xad),
+  (0x34f, 0x34f),
+  (0x61c, 0x61c),
+  (0x115f, 0x1160),
+  (0x17b4, 0x17b5),
+  (0x180b, 0x180f),
+  (0x200b, 0x200f),
+  (0x202a, 0x202e),
+  (0x2060, 0x206f),
+  (0x3164, 0x3164),
+  (0xfe00, 0xfe0f),
+  (0xfeff, 0xfeff),
+  (0xffa0, 0xffa0),
+  (0xfff0, 0xfff8),
+  (0x1bca0, 0x1bca3),
+  (0x1d173, 0x1d17a),
+  (0xe0000, 0xe0fff),
+]
+
+fn invisible_chars() -> List<Char> {
+  var chars = List<Char>()
+  for (first, last) in ignorable_ranges {
+    for code in first..=last { chars.push(Char.of(code) else panic("it's a character")) }
+  }
+
+  chars
+}
+
+fn is_direction_mark(char: Char) -> Bool {
+  char is '\u{61c}' | '\u{200e}' | '\u{200f}' | '\u{202a}'..='\u{202e}' | '\u{2066}'..='\u{2069}'
+}
+
+fn file_with(first: Str, second: Str, title: Str = "Club") -> Text {
+  "2 1\n1 1 0\n0\n\"{first}\"\n\"{second}\"\n\"{title}\""
+}
+
+test "a name or a title with only invisible characters and white space is blank" {
+  for char in invisible_chars() {
+    for blank in ["{char}", " {char}\u{a0}\t\u{200d} "] {
+      expect refusal(file_with("Ada", blank)) == "5: the name of candidate 2 is blank"
+      expect refusal(file_with("Ada", "Bo", blank)) == "6: the election's title is blank"
+    }
+  }
+}
+
+test "names that differ only by invisible characters and case are the same" {
+  (before, after) = each(("", "Zoé"), ("", " ZOÉ"), ("z", "oé"), ("Zoe", "\u{301}"), ("Zoé ", ""))
+  for char in invisible_chars().filter(char => not is_direction_mark(char)) {
+    name = "{before}{char}{after}"
+    expect refusal(file_with("Zoé", name)) == "5: another candidate is also called \"{name}\""
+    expect refusal(file_with(name, "Zoé")) == "5: another candidate is also called \"Zoé\""
+  }
+}
+
+test "a visible name keeps its invisible characters, but may not have a direction mark" {
+  for char in invisible_chars() {
+    name = "{char}Zo{char}é{char}"
+    file = file_with(name, "Zoe", name)
+    if is_direction_mark(char) {
+      expect refusal(file) == "4: the name of candidate 1 has a control character"
+    } else {
+      election = parse(file)
+      expect election.names == [name, "Zoe"] and election.title == name
+    }
+  }
+}
+
 test "a file with nothing to count is refused" {
   expect refusal("1 1\n3 0\n0\n\"Ada\"\n\"Club\"") == "there are no valid ballots"
   expect parse([0xff]) fails Problem { message: "the file isn't UTF-8 text", .. }
