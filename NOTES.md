@@ -24,6 +24,7 @@
 9. Every count comes to an end.
 10. A Meek sheet carries the warning exactly when it has too few places, and the warning changes
     nothing else.
+11. Every candidate on a sheet has a visible name, which was one item in the file.
 
 ## Other rules that a user would notice
 
@@ -34,8 +35,7 @@
 - Votes are compared exactly as they're printed, with no margin, so candidates whom only rounding
   separates aren't tied.
 - Damage that leaves a well-formed file, such as a lost line of ballots, is counted as it stands.
-- Candidates' names have to differ by more than case. Names, the title and the seed can't be blank or
-  hold control characters.
+- Names, the title and the seed can't hold control characters or direction marks.
 - Where a name could end at several quotes, it ends at the first that leaves its quotes in pairs, and
   the rest is a comment. If none does, the file is refused.
 - A file is refused if a comment holds another kind of line ending, or an ASCII control character

@@ -44,6 +44,11 @@ A name or the title may have quotes of its own, as in `"Ann "#1" Lee"`. But two 
 spaces between are taken for two items on one line, and the file is refused. So write a party as
 `"Ann A (Green)"`, and not as `"Ann A" "Green"`.
 
+Invisible characters are those that Unicode calls default ignorable, such as a zero-width space. A
+name, a title or a seed with nothing but these and white space is refused as blank. Names that differ
+only by these or by case are refused as the same. In any other name they're printed as written, since
+some languages need the joiners, but a direction mark is refused.
+
 A file may hold up to a billion ballots. One that breaks the format, names an unknown candidate or
 has no valid ballot is refused whole. Voters' own mistakes are handled as below, and the sheet says
 how many ballots had each.
@@ -104,9 +109,16 @@ If a lot is needed and neither was given, the sheet stops at that tie and declar
 
 ## What's proved, and what's tested
 
-The proofs are about the count's record: its rounds, its decisions and their reasons. They start
-once the file's lines and the options have been read, and stop before the record is printed. The
-rules that they compare the code with are in `src/*_rules.stet`, and `tabulate` gathers the claims.
+The proofs are about the count's record: its rounds, its decisions and their reasons. Apart from one
+about names, they start once the file's lines and the options have been read. They stop before the
+record is printed. The rules that they compare the code with are in `src/*_rules.stet`, and
+`tabulate` gathers the claims.
+
+**The names**
+
+- The title and every name of an accepted file have a character that's neither invisible nor white
+  space, and have passed the check for two items. Both are checked as each is read. That the check
+  finds two items, that names are told apart, and that good names are accepted are only tested.
 
 **The papers**
 

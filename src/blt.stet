@@ -2,6 +2,7 @@
 import unicode
 import ./ballots { max_ballots }
 import ./election { Election, Seats }
+import ./invisible { looks_blank, without_invisible }
 import ./marks { Candidate, Mark, read_marks }
 import ./papers { Papers }
 
@@ -166,10 +167,14 @@ fn Reader.mark(self, word: Str, candidates: Size) -> Mark {
 }
 
 fn Reader.read_names(edit self, candidates: Size) -> List<Text> {
+  claim if succeeds {
+    every name in result { is_legible(name) }
+  }
+
   var names = List<Text>(), keys = Set<Text>()
   for number in 1..=candidates {
     name = @read_quoted("the name of candidate {number}")
-    key = unicode.name_key(name)
+    key = unicode.name_key(without_invisible(name))
     if keys.has(key) { fail @problem("another candidate is also called \"{name}\"") }
     keys.add(key)
     names.push(name)
@@ -179,11 +184,13 @@ fn Reader.read_names(edit self, candidates: Size) -> List<Text> {
 }
 
 fn Reader.read_quoted(edit self, expected: Str) -> Text {
+  claim if succeeds { is_legible(result) }
+
   line = @read_line(expected)
   quoted = line.strip_prefix("\"")?.strip_suffix("\"")
     else fail @problem("expected {expected}, in double quotes")
   text = unicode.trim(quoted)
-  if text.is_empty() { fail @problem("{expected} is blank") }
+  if looks_blank(text) { fail @problem("{expected} is blank") }
 
   // Such a character could make the count sheet show something that it doesn't say.
   if text.char_list().any(char => char.is_unsafe_to_print()) {

@@ -6,6 +6,7 @@ import io
 import system
 import ./blt
 import ./election { Election }
+import ./invisible { looks_blank }
 import ./lot
 import ./marks { Candidate }
 import ./precision { Places, Precision, Rounding }
@@ -27,7 +28,7 @@ data Options {
 type Seed = Text where is_plain_line(it), "must be one line of text, and not blank"
 
 fn is_plain_line(text: Str) -> Bool {
-  not text.is_blank() and not text.char_list().any(char => char.is_unsafe_to_print())
+  not looks_blank(text) and not text.char_list().any(char => char.is_unsafe_to_print())
 }
 
 Options is cli.Cli {
