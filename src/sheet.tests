@@ -74,3 +74,8 @@ test "a sheet ends with the warning exactly when it's Meek's and has too few pla
       == if method == :meek and places < needed { warning } else { "" }
   }
 }
+
+test "a winner whose name begins with U+FEFF is declared by that name" {
+  text = sheet_for("1 1\n1 1 0\n0\n\"\u{feff}Ada\"\n\"Club\"", :gregory)
+  expect text.ends_with("\nElected\n  \u{feff}Ada  in round 1\n")
+}
