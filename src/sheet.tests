@@ -79,3 +79,17 @@ test "a winner whose name begins with U+FEFF is declared by that name" {
   text = sheet_for("1 1\n1 1 0\n0\n\"\u{feff}Ada\"\n\"Club\"", :gregory)
   expect text.ends_with("\nElected\n  \u{feff}Ada  in round 1\n")
 }
+
+test "wherever the sheet has a name or the title, it has their invisible characters too" {
+  (method, lot): (Method, List<Candidate>?) = (each(Method.all), each(none, [4, 2, 3, 1, 0]))
+  char = each("\u{ad}", "\u{200b}", "\u{200c}", "\u{200d}", "\u{2060}", "\u{fe0f}", "\u{feff}")
+  var file = three_way_tie, expected = sheet_for(three_way_tie, method, lot)
+  for name in ["Ada", "Bo", "Cy", "Dee", "Eli", "Club"] {
+    written = "{char}{name[..1]}{char}{name[1..]}{char}"
+    file = file.replace(name, written)
+    expected = expected.replace(name, written)
+  }
+
+  // The padding may differ, since a terminal gives a soft hyphen a column.
+  expect sheet_for(file, method, lot).words().list() == expected.words().list()
+}
