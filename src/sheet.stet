@@ -44,7 +44,10 @@ pub fn write(election: Election, rules: Rules, outcome: Outcome) -> Text {
 
 type Sheet { election: read Election, rules: read Rules, count: read Count }
 
-fn indented(text: Str) -> Text { text.lines().map(line => "  {line}\n").join("") }
+// `lines` would take a U+FEFF that begins a name for a byte order mark, and drop it.
+fn indented(text: Str) -> Text {
+  text.split('\n').filter(line => not line.is_empty()).map(line => "  {line}\n").join("")
+}
 
 // Joins items as a sentence does, as in "Ada, Bo and Cy".
 fn listed(items: [Text]) -> Text {
