@@ -5,6 +5,8 @@
 - **Which spaces separate two quoted items?** Here any of Unicode's do, such as a no-break space,
   since the line looks the same. With anything else between the quotes, or nothing, as in
   `"Ann","Bo"` or `"Ann""Bo"`, the line is still read as one name.
+- **Is a name of only blank Braille cells (U+2800) visible?** Most fonts show nothing for it, but
+  Unicode calls it neither default ignorable nor white space, so it's accepted.
 
 ## Rules that must always hold
 
