@@ -2,11 +2,7 @@
 
 ## Open questions about the spec
 
-- **Which spaces separate two quoted items?** Here any of Unicode's do, such as a no-break space,
-  since the line looks the same. With anything else between the quotes, or nothing, as in
-  `"Ann","Bo"` or `"Ann""Bo"`, the line is still read as one name.
-- **Is a name of only blank Braille cells (U+2800) visible?** Most fonts show nothing for it, but
-  Unicode calls it neither default ignorable nor white space, so it's accepted.
+None.
 
 ## Rules that must always hold
 
@@ -18,15 +14,21 @@
 3. The order of the ballots in the file never changes the result.
 4. A finished count fills every seat that there's a candidate for, and never more.
 5. Nobody is eliminated while they hold a quota, or while another continuing candidate has fewer
-   votes.
+   votes, unless that candidate is a sitting member.
 6. A tie is decided only by the chosen rule, and the sheet says why.
 7. A damaged or cut-off ballot file is refused, and never counted in part, unless what's left is a
    well-formed file.
-8. A winner had reached the quota, or took one of the last seats when there was one for everyone left.
+8. A winner had reached the quota, took one of the last seats when there was one for everyone left,
+   or is a sitting member.
 9. Every count comes to an end.
 10. A Meek sheet carries the warning exactly when it has too few places, and the warning changes
     nothing else.
 11. Every candidate on a sheet has a visible name, which was one item in the file.
+12. A sitting member is never eliminated, and every finished recount elects them all, with no more
+    newcomers than vacancies. Rule 1 holds for a recount too.
+13. If the same count without `--sitting` elects all the sitting members anyway, the recount has the
+    same winners.
+14. `--withdraw` counts exactly as if the file had also withdrawn those candidates.
 
 ## Other rules that a user would notice
 
@@ -40,6 +42,10 @@
 - Names, the title and the seed can't hold control characters or direction marks.
 - Where a name could end at several quotes, it ends at the first that leaves its quotes in pairs, and
   the rest is a comment. If none does, the file is refused.
+- Any of Unicode's spaces, such as a no-break space, separates two quoted items. With anything else
+  between the quotes, or nothing, as in `"Ann","Bo"` or `"Ann""Bo"`, the line is read as one name.
+- A name of only blank Braille cells (U+2800) is accepted, since Unicode calls it neither default
+  ignorable nor white space.
 - A file is refused if a comment holds another kind of line ending, or an ASCII control character
   other than a tab.
 - A line's number of ballots is a whole number, and at least 1.
@@ -55,3 +61,8 @@
 - The count ends as soon as the seats are filled, so the last surpluses don't move.
 - A round's table shows who's elected or eliminated after that round's decisions.
 - An option that's given twice is refused.
+- If the file and a list are both wrong, the file is reported. But `--withdraw` is checked as soon as
+  the file's number of candidates is known, since the ballots can't be read without it.
+- In a recount, sitting members who reach the quota with equal votes are elected in order of number.
+- If fewer newcomers stand than there are vacancies, the last vacancy is never filled, so every
+  sitting member who has a quota is elected for having it.
