@@ -1,9 +1,8 @@
 // The lot is an order of the candidates, from the most favored to the least. It's fixed before the
 // count, so that anyone can repeat the count and get the same result.
 import sha256
+import ./candidate_list { BadList }
 import ./marks { Candidate }
-
-pub data BadLot { message: Text }
 
 // The lot lists everyone who's standing once, and nobody else.
 pub spec fn is_complete(lot: [Candidate], candidates: Size, withdrawn: Set<Candidate>) -> Bool {
@@ -21,30 +20,14 @@ pub fn parse(text: Str, candidates: Size, withdrawn: Set<Candidate>) -> List<Can
 
   claim if succeeds { is_complete(result, candidates, withdrawn) }
 
-  var lot = List<Candidate>()
-  for word in text.split(',') {
-    invariant every candidate in lot { candidate < candidates and lot.count_of(candidate) == 1 }
-
-    number = word.trim().parse_digits(10) else fail not_a_candidate(word, candidates)
-    if not (1 <= number <= candidates) { fail not_a_candidate(word, candidates) }
-    if lot.has(number - 1) {
-      fail BadLot { message: "candidate {number} is listed twice" }
-    }
-
-    lot.push(number - 1)
-  }
-
+  lot = candidate_list.parse(text, candidates)
   for candidate in 0..candidates {
     if not lot.has(candidate) and not withdrawn.has(candidate) {
-      fail BadLot { message: "candidate {candidate + 1} is missing" }
+      fail BadList { message: "candidate {candidate + 1} is missing" }
     }
   }
 
   lot.filter(candidate => not withdrawn.has(candidate))
-}
-
-fn not_a_candidate(word: Str, candidates: Size) -> BadLot {
-  BadLot { message: "expected a candidate's number from 1 to {candidates}, but found \"{word}\"" }
 }
 
 // Orders the candidates by the SHA-256 of "SEED,NUMBER", the lowest first, which an observer can

@@ -4,9 +4,9 @@ test "a lot is read in its order, without anyone who withdrew" {
 }
 
 test "a lot has to list everyone once" {
-  expect parse("3,1", 3, Set()) fails BadLot { message: "candidate 2 is missing" }
-  expect parse("3,1,2,1", 3, Set()) fails BadLot { message: "candidate 1 is listed twice" }
-  expect parse(each("", "1,2,3,", "0,1,2,3", "1,2,3,4", "1 2 3"), 3, Set()) fails BadLot { .. }
+  expect parse("3,1", 3, Set()) fails BadList { message: "candidate 2 is missing" }
+  expect parse("3,1,2,1", 3, Set()) fails BadList { message: "candidate 1 is listed twice" }
+  expect parse(each("", "1,2,3,", "0,1,2,3", "1,2,3,4", "1 2 3"), 3, Set()) fails BadList { .. }
 }
 
 // The expected order was worked out with sha256sum.
