@@ -9,15 +9,16 @@ import ./papers { Papers }
 // Why a file was refused. There's no line if the fault is in the file as a whole.
 pub data Problem { line: Int?, message: Text }
 
-pub fn parse(input: [u8]) -> Election {
+// A withdrawal changes which papers are valid, so any that the file doesn't have are given here.
+pub fn parse(input: [u8], also_withdrawn: [Candidate] = []) -> Election {
   claim if succeeds {
     is_legible(result.title) and every name in result.names { is_legible(name) }
   }
 
-  text = input.utf8() else fail Problem { line: none, message: "the file isn't UTF-8 text" }
-  var reader = Reader { lines: text.lines() }
+  var reader = Reader(input)
   (candidates, seats) = reader.read_header()
-  withdrawn = reader.read_withdrawals(candidates)
+  var withdrawn = reader.read_withdrawals(candidates)
+  withdrawn.extend(also_withdrawn)
   papers = reader.read_papers(candidates, withdrawn)
   names = reader.read_names(candidates)
   title = reader.read_quoted("the election's title")
@@ -33,6 +34,12 @@ pub fn parse(input: [u8]) -> Election {
   Election { title, seats, names, withdrawn, ballots, papers: papers.total, flaws: papers.flaws }
 }
 
+// Reads only as far as the number of candidates.
+pub fn number_of_candidates(input: [u8]) -> Size {
+  var reader = Reader(input)
+  reader.read_header().0
+}
+
 // It's one item, and a reader of the sheet can see it.
 spec fn is_legible(text: Str) -> Bool {
   not has_two_items(text) and any char in text.char_list() {
@@ -44,6 +51,11 @@ type Reader {
   lines: List<Str>,
   next: Size = 0,        // The index of the first line that hasn't been read.
   line_number: Int = 0,  // The line that was looked at last, which is the one that a problem is in.
+}
+
+fn Reader.new(input: [u8]) -> Reader {
+  text = input.utf8() else fail Problem { line: none, message: "the file isn't UTF-8 text" }
+  Reader { lines: text.lines() }
 }
 
 fn Reader.problem(self, message: Str) -> Problem { Problem { line: @line_number, message } }

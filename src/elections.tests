@@ -74,13 +74,15 @@ fn Setup.ballots(self, lines: [Line]) -> List<List<Int>> {
   })
 }
 
-fn Setup.printed_sheet(self, lines: [Line]) -> Text {
+fn Setup.file(self, lines: [Line]) -> Text {
   var file = "{candidates} {@seats}\n"
   if @withdrawn is some(candidate) { file += "-{candidate + 1}\n" }
   for line in lines { file += line.written() }
-  file += "0\n{names.char_list().map(name => "\"{name}\"\n").join("")}\"Title\""
+  file + "0\n{names.char_list().map(name => "\"{name}\"\n").join("")}\"Title\""
+}
 
-  election = blt.parse(file)
+fn Setup.printed_sheet(self, lines: [Line]) -> Text {
+  election = blt.parse(@file(lines))
   precision = Precision { places: @places, rounding: @rounding }
   rules = Rules { method: @method, precision, breaker: TieBreaker { rule: @ties, lot: @lot() } }
 
@@ -306,4 +308,21 @@ test "where few places change who wins a large Meek count, the sheet warns" {
   }
 
   expect changed > 0
+}
+
+test "withdrawing candidates from outside the file reads it as if it had withdrawn them" (
+  setup: Setup,
+  lines: List<Line>,
+  leaving: List<Candidate>,
+) {
+  also = leaving.first_items(3).map(each => Size(each))
+  (header, some(rest)) = setup.file(lines).cut('\n') else panic("no header")
+  edited = "{header}\n{also.map(each => "-{each + 1}\n").join("")}{rest}"
+  expected = blt.parse(edited) catch problem {
+    expect blt.parse(setup.file(lines), also) fails blt.Problem { line: none, .. }
+    expect problem.message == "there are no valid ballots"
+    return
+  }
+
+  expect blt.parse(setup.file(lines), also) == expected
 }

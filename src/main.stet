@@ -5,6 +5,7 @@ import cli
 import io
 import system
 import ./blt
+import ./candidate_list
 import ./election { Election }
 import ./invisible { looks_blank }
 import ./lot
@@ -23,6 +24,7 @@ data Options {
   ties: TieRule = :backward,  // which earlier rounds break a tie, if any, before the lot does
   lot: Text?,  // every candidate's number as drawn by hand, the most favored first, as in 3,1,2
   seed: Seed?,  // draw the lot from this text instead
+  withdraw: Text?,  // count as if the file had also withdrawn these candidates, as in 1,5
 } where lot is none or seed is none, "give --lot or --seed, but not both"
 
 type Seed = Text where is_plain_line(it), "must be one line of text, and not blank"
@@ -36,7 +38,8 @@ Options is cli.Cli {
   method as "--method",
   rounding as "--rounding",
   ties as "--ties",
-  lot as "--lot ORDER"
+  lot as "--lot ORDER",
+  withdraw as "--withdraw LIST"
 }
 
 table Exit        | code: u8 {
@@ -48,14 +51,23 @@ table Exit        | code: u8 {
 
 type Failure { exit: Exit, message: Text }
 
-fn read_election(file: cli.FileOrDash) -> Election {
+fn read_election(options: Options) -> Election {
+  file = options.file
   input = io.reader_or_stdin(file.path()).read_all() catch e {
     fail Failure { exit: :bad_command, message: "{e}" }
   }
 
-  blt.parse(input) catch problem {
+  blt.parse(input, chosen_withdrawals(options, input)) catch blt.Problem(problem) {
     place = if problem.line is some(line) { "{file.text()}:{line}" } else { file.text() }
     fail Failure { exit: :bad_ballot_file, message: "{place}: {problem.message}" }
+  }
+}
+
+fn chosen_withdrawals(options: Options, input: [u8]) -> List<Candidate> {
+  text = options.withdraw else return []
+  candidates = blt.number_of_candidates(input)
+  candidate_list.parse(text, candidates) catch e {
+    fail Failure { exit: :bad_command, message: "--withdraw: {e.message}" }
   }
 }
 
@@ -79,7 +91,7 @@ fn chosen_rules(options: Options, election: Election) -> Rules {
 }
 
 fn run(options: Options) {
-  election = read_election(options.file)
+  election = read_election(options)
   rules = chosen_rules(options, election)
   outcome = tabulate(election, rules)
   io.with_stdout(print => print(sheet.write(election, rules, outcome))) catch e {

@@ -4,10 +4,18 @@ import server/scenarios { CommandResult, run_command, start_command }
 const club: Str = embed "../examples/club.blt"
 const club_by_gregory: Str = embed "../examples/club.gregory.txt"
 const club_by_meek: Str = embed "../examples/club.meek.txt"
+const allotment: Str = embed "../examples/allotment.blt"
+const without_ada: Str = embed "../test/sheets/without_ada.txt"
 const level = "2 1\n1 1 0\n1 2 0\n0\n\"Ada\"\n\"Bo\"\n\"Club\"\n"
 
 fn with_tool(scene: fn()) {
-  files = [("club.blt", club), ("level.blt", level), ("wrong.blt", "2 1\n1 3 0\n")]
+  files = [
+    ("allotment.blt", allotment),
+    ("club.blt", club),
+    ("level.blt", level),
+    ("wrong.blt", "2 1\n1 3 0\n"),
+  ]
+
   scenarios.run(main, autostart: false, files: files.map(x => (x.0, x.1.bytes)), scene)
 }
 
@@ -159,5 +167,56 @@ test "a reader that goes away ends the tool with 141" with scenarios {
     process = start_command("--method gregory club.blt")
     process.close_output()
     expect process.wait_for_exit(1m) == 141
+  })
+}
+
+test "--withdraw alone recounts without a member, and may unseat another" with scenarios {
+  with_tool(() => {
+    expect run_command("--method gregory allotment.blt").stdout
+      .ends_with("\nElected\n  Bo   in round 1\n  Ada  in round 1\n  Cy   in round 5\n")
+    expect run_command("--method gregory --withdraw 1 allotment.blt")
+      == CommandResult { stdout: without_ada }
+  })
+}
+
+test "--withdraw gives the sheet of a file that withdraws the same candidates" with scenarios {
+  with_tool(() => {
+    rules = "--method {each("gregory", "meek")} {each("--lot 3,1,5,2,4", "--seed 4162")}"
+    edited = run_command("{rules} -", input: club.replace("\n5 2\n", "\n5 2\n-1 -5\n"))
+    expect edited.exit_code == 0 and edited.stdout.contains("only withdrawn candidates")
+    expect run_command("{rules} --withdraw 5,1 club.blt") == edited
+
+    input = club.replace("\n5 2\n", "\n5 2\n-5\n")
+    expect run_command("{rules} --withdraw {each("1", "1,5")} -", input: input) == edited
+  })
+}
+
+test "a wrong list of candidates exits with 2, and names its option" with scenarios {
+  with_tool(() => {
+    option = "--withdraw"
+    unknown = "expected a candidate's number from 1 to 2, but found"
+    (list, message) = each(
+      ("", "{unknown} \"\""),
+      ("1,", "{unknown} \"\""),
+      ("0", "{unknown} \"0\""),
+      ("1,2,3", "{unknown} \"3\""),
+      ("Ada", "{unknown} \"Ada\""),
+      ("1,2,1", "candidate 1 is listed twice"),
+    )
+
+    expect run_command("--method gregory {option}={list} level.blt")
+      == CommandResult { exit_code: 2, stderr: "tally: {option}: {message}\n" }
+  })
+}
+
+test "withdrawals that leave no valid ballot exit with 1, as a wrong file still does"
+    with scenarios {
+  with_tool(() => {
+    expect run_command("--method meek --withdraw 2,1 level.blt")
+      == CommandResult { exit_code: 1, stderr: "tally: level.blt: there are no valid ballots\n" }
+
+    input = each("", "two 1\n", level[..20])
+    ran = run_command("--method meek --withdraw 1 -", input: input)
+    expect ran.exit_code == 1 and ran == run_command("--method meek -", input: input)
   })
 }
