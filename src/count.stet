@@ -72,7 +72,7 @@ pub fn Count.new(
   Count { total, seats, seats_to_fill, first_statuses: proof_only(statuses), statuses, breaker }
 }
 
-pub fn Count.vacancies(self) -> Int { @seats_to_fill - how_many(@statuses, :elected) }
+pub fn Count.seats_left(self) -> Int { @seats_to_fill - how_many(@statuses, :elected) }
 
 pub fn Count.with_status(self, wanted: Status) -> List<Candidate> {
   claim result.size == how_many(@statuses, wanted)
@@ -110,13 +110,13 @@ pub fn Count.add_round(edit self, take round: Round) {
   claim @rounds == old @rounds + [round]
   claim only_elects(old @statuses, @statuses)
   claim how_many(@statuses, :continuing) <= how_many(old @statuses, :continuing)
-  claim if succeeds { @vacancies() == 0 or @can_eliminate() }
+  claim if succeeds { @seats_left() == 0 or @can_eliminate() }
   claim if @breaker.lot is not none { succeeds }
   claim if fails NeedsLot(needs_lot) { @is_stopped_by(needs_lot) }
 
   @rounds.push(round)
   @elect_with_quota()
-  if how_many(@statuses, :continuing) == @vacancies() { @elect_to_last_seats() }
+  if how_many(@statuses, :continuing) == @seats_left() { @elect_to_last_seats() }
 }
 
 // The transfer carries out the decision that has just been made.
@@ -146,7 +146,7 @@ pub spec fn Count.has_just_decided(self, action: Action, candidate: Candidate) -
 
 // There are more candidates than seats for them, and none of them has reached the quota.
 pub spec fn Count.can_eliminate(self) -> Bool {
-  0 < @vacancies() < how_many(@statuses, :continuing) and @nobody_has_quota()
+  0 < @seats_left() < how_many(@statuses, :continuing) and @nobody_has_quota()
 }
 
 spec fn Count.nobody_has_quota(self) -> Bool {
@@ -166,16 +166,16 @@ fn Count.elect_with_quota(edit self) {
   claim terminates
   claim only_elects(old @statuses, @statuses)
   claim how_many(@statuses, :continuing) <= how_many(old @statuses, :continuing)
-  claim if succeeds { @vacancies() == 0 or @nobody_has_quota() }
+  claim if succeeds { @seats_left() == 0 or @nobody_has_quota() }
   claim if @breaker.lot is not none { succeeds }
   claim if fails NeedsLot(needs_lot) { @is_stopped_by(needs_lot) }
 
-  while @vacancies() > 0 {
-    decreases @vacancies()
+  while @seats_left() > 0 {
+    decreases @seats_left()
 
     leaders = with_extreme(@with_status(:continuing), :most, @latest().tally.votes)
     if @latest().tally.votes[leaders[0]] < @latest().quota { return }
-    choice = if leaders.size <= @vacancies() {
+    choice = if leaders.size <= @seats_left() {
       Choice { candidate: leaders[0] }
     } else {
       @breaker.choose(leaders, :most, @rounds)
@@ -186,15 +186,15 @@ fn Count.elect_with_quota(edit self) {
 }
 
 fn Count.elect_to_last_seats(edit self) {
-  proved require how_many(@statuses, :continuing) == @vacancies()
+  proved require how_many(@statuses, :continuing) == @seats_left()
 
   claim terminates
   claim only_elects(old @statuses, @statuses)
-  claim @vacancies() == 0
+  claim @seats_left() == 0
 
-  while @vacancies() > 0 {
-    invariant how_many(@statuses, :continuing) == @vacancies()
-    decreases @vacancies()
+  while @seats_left() > 0 {
+    invariant how_many(@statuses, :continuing) == @seats_left()
+    decreases @seats_left()
 
     leaders = with_extreme(@with_status(:continuing), :most, @latest().tally.votes)
     @decide(:elect_to_last_seats, Choice { candidate: leaders[0] })

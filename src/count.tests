@@ -16,7 +16,7 @@ fn Count.outline(self) -> List<(Action, Candidate)> {
 test "those who reach the quota are elected, the highest first" {
   count = count_of(3, [30, 29, 40, 1])
   expect count.outline() == [(:elect_with_quota, 2), (:elect_with_quota, 0)]
-  expect count.vacancies() == 1
+  expect count.seats_left() == 1
   expect count.with_status(:continuing) == [1, 3]
 }
 
@@ -36,7 +36,7 @@ test "the last candidates take the last seats without a quota" {
   count = count_of(each(3, 7), [10, 70, 20])
   expect count.outline()
     == [(:elect_with_quota, 1), (:elect_to_last_seats, 2), (:elect_to_last_seats, 0)]
-  expect count.vacancies() == 0
+  expect count.seats_left() == 0
 }
 
 test "the lowest continuing candidate is eliminated" {
