@@ -1,6 +1,8 @@
 // The record of a count, and the decisions that are the same under every method: who's elected,
 // who's eliminated and when it's over. A method only moves the votes, and adds a round each time.
-import ./decision_rules { is_justified, listed, only_elects, over_quota, statuses_after }
+import ./decision_rules {
+  is_contested, is_justified, listed, only_elects, over_quota, statuses_after,
+}
 import ./marks { Candidate }
 import ./round { Round, Transfer, votes_of }
 import ./ties { Choice, NeedsLot, TieBreaker, with_extreme }
@@ -11,6 +13,7 @@ pub type Status = continuing | elected | eliminated | withdrawn
 pub table Action      | status: Status? | description: Str {
   elect_with_quota    | :elected        | "has reached the quota, and is elected"
   elect_to_last_seats | :elected        | "is elected, since there's a seat for everyone who's left"
+  keep_seat           | :elected        | "is a sitting member, and keeps the seat"
   pass_surplus        | none            | "has the largest surplus, which moves on next"
   eliminate           | :eliminated     | "has the fewest votes, and is eliminated"
 }
@@ -21,7 +24,8 @@ pub data Decision { round: Size, action: Action, choice: Choice }
 pub type Count {
   pub readonly total: Int,  // The valid ballots, in units.
   pub readonly seats: Size,
-  pub readonly seats_to_fill: Int,  // Fewer than the seats only if too few candidates stand.
+  pub readonly seats_to_fill: Int,       // Fewer than the seats only if too few candidates stand.
+  pub readonly sitting: Set<Candidate>,  // They keep their seats, and the others are newcomers.
   pub readonly statuses: List<Status>,
   pub readonly rounds: List<Round> = [],
   pub readonly decisions: List<Decision> = [],
@@ -39,7 +43,8 @@ pub type Count {
       and is_justified(
         decision,
         statuses_after(@first_statuses, @decisions[..at]),
-        @seats_to_fill,
+        @seats,
+        @sitting,
         @breaker,
         @rounds[..decision.round + 1],
       )
@@ -48,9 +53,9 @@ pub type Count {
     round.statuses
       == statuses_after(@first_statuses, @decisions.filter(decision => decision.round < at))
   }
-  // Nobody wins without having held a quota, unless nobody is left who could take their seat.
+  // No newcomer wins without having held a quota, unless nobody is left who could take their seat.
   claim every candidate, status in @statuses {
-    if status == :elected {
+    if status == :elected and not @sitting.has(candidate) {
       (any round in @rounds { votes_of(round.tally.votes, candidate) >= round.quota })
         or how_many(@statuses, :elected) + how_many(@statuses, :continuing) == @seats_to_fill
     }
@@ -65,14 +70,31 @@ pub fn Count.new(
   seats: Size,
   take statuses: List<Status>,
   breaker: TieBreaker,
+  take sitting: Set<Candidate> = Set(),
 ) -> Count {
   require not statuses.has(:elected)
+  require sitting.size <= seats, sitting.all(member => statuses.get(member) == :continuing)
 
   seats_to_fill = min(seats, how_many(statuses, :continuing))
-  Count { total, seats, seats_to_fill, first_statuses: proof_only(statuses), statuses, breaker }
+  Count {
+    total,
+    seats,
+    seats_to_fill,
+    sitting,
+    first_statuses: proof_only(statuses),
+    statuses,
+    breaker,
+  }
 }
 
 pub fn Count.seats_left(self) -> Int { @seats_to_fill - how_many(@statuses, :elected) }
+
+// Returns how many more newcomers there's a seat for, whether or not so many stand.
+pub fn Count.vacancies(self) -> Int { @seats - @sitting.size - @newcomers(:elected).size }
+
+pub fn Count.newcomers(self, wanted: Status) -> List<Candidate> {
+  @with_status(wanted).filter(candidate => not @sitting.has(candidate))
+}
 
 pub fn Count.with_status(self, wanted: Status) -> List<Candidate> {
   claim result.size == how_many(@statuses, wanted)
@@ -116,7 +138,8 @@ pub fn Count.add_round(edit self, take round: Round) {
 
   @rounds.push(round)
   @elect_with_quota()
-  if how_many(@statuses, :continuing) == @seats_left() { @elect_to_last_seats() }
+  if @newcomers(:continuing).size <= @vacancies() { @elect_to_last_seats() }
+  if @vacancies() == 0 or @newcomers(:continuing).is_empty() { @elect_sitting_members() }
 }
 
 // The transfer carries out the decision that has just been made.
@@ -144,9 +167,9 @@ pub spec fn Count.has_just_decided(self, action: Action, candidate: Candidate) -
     and decision.choice.candidate == candidate
 }
 
-// There are more candidates than seats for them, and none of them has reached the quota.
+// There are more newcomers than vacancies, and no continuing candidate has reached the quota.
 pub spec fn Count.can_eliminate(self) -> Bool {
-  0 < @seats_left() < how_many(@statuses, :continuing) and @nobody_has_quota()
+  is_contested(@statuses, @seats, @sitting) and @nobody_has_quota()
 }
 
 spec fn Count.nobody_has_quota(self) -> Bool {
@@ -155,27 +178,30 @@ spec fn Count.nobody_has_quota(self) -> Bool {
 
 // The next decision hangs on this tie, which only a lot can break.
 pub spec fn Count.is_stopped_by(self, needs_lot: NeedsLot) -> Bool {
-  decision_rules.is_stopped_by(needs_lot, @statuses, @seats_to_fill, @breaker, @rounds)
+  decision_rules.is_stopped_by(needs_lot, @statuses, @seats, @sitting, @breaker, @rounds)
 }
 
-// Elects the highest first. Rounding can lift more candidates to the quota than there are seats,
-// and only then does a tie between winners have to be broken.
+// Elects the highest first, and sitting members first among equals. In a recount, or through
+// rounding, more newcomers can reach the quota than there are vacancies, and only then does a tie
+// between winners have to be broken.
 fn Count.elect_with_quota(edit self) {
   require not @rounds.is_empty()
 
   claim terminates
   claim only_elects(old @statuses, @statuses)
   claim how_many(@statuses, :continuing) <= how_many(old @statuses, :continuing)
-  claim if succeeds { @seats_left() == 0 or @nobody_has_quota() }
+  claim if succeeds { @vacancies() == 0 or @nobody_has_quota() }
   claim if @breaker.lot is not none { succeeds }
   claim if fails NeedsLot(needs_lot) { @is_stopped_by(needs_lot) }
 
-  while @seats_left() > 0 {
+  while @vacancies() > 0 and @seats_left() > 0 {
     decreases @seats_left()
 
     leaders = with_extreme(@with_status(:continuing), :most, @latest().tally.votes)
     if @latest().tally.votes[leaders[0]] < @latest().quota { return }
-    choice = if leaders.size <= @seats_left() {
+    choice = if leaders.first_where(leader => @sitting.has(leader)) is some(member) {
+      Choice { candidate: member }
+    } else if leaders.size <= @vacancies() {
       Choice { candidate: leaders[0] }
     } else {
       @breaker.choose(leaders, :most, @rounds)
@@ -186,18 +212,34 @@ fn Count.elect_with_quota(edit self) {
 }
 
 fn Count.elect_to_last_seats(edit self) {
-  proved require how_many(@statuses, :continuing) == @seats_left()
+  proved require @newcomers(:continuing).size <= @vacancies()
+
+  claim terminates
+  claim only_elects(old @statuses, @statuses)
+  claim @newcomers(:continuing).is_empty()
+
+  while not @newcomers(:continuing).is_empty() {
+    invariant @newcomers(:continuing).size <= @vacancies()
+    decreases @seats_left()
+
+    leaders = with_extreme(@newcomers(:continuing), :most, @latest().tally.votes)
+    @decide(:elect_to_last_seats, Choice { candidate: leaders[0] })
+  }
+}
+
+// Ends the count, by electing the sitting members who aren't yet, in order of number.
+fn Count.elect_sitting_members(edit self) {
+  proved require @vacancies() == 0 or @newcomers(:continuing).is_empty()
 
   claim terminates
   claim only_elects(old @statuses, @statuses)
   claim @seats_left() == 0
 
-  while @seats_left() > 0 {
-    invariant how_many(@statuses, :continuing) == @seats_left()
+  while @with_status(:continuing).first_where(each => @sitting.has(each)) is some(member) {
+    invariant @vacancies() == 0 or @newcomers(:continuing).is_empty()
     decreases @seats_left()
 
-    leaders = with_extreme(@with_status(:continuing), :most, @latest().tally.votes)
-    @decide(:elect_to_last_seats, Choice { candidate: leaders[0] })
+    @decide(:keep_seat, Choice { candidate: member })
   }
 }
 
@@ -236,7 +278,9 @@ pub fn Count.eliminate_lowest(edit self) -> Candidate {
       and @statuses[result] == :eliminated
       and votes[result] < @latest().quota
       and every rival in 0..@statuses.size {
-        if @statuses[rival] == :continuing { votes[result] <= votes[rival] }
+        if @statuses[rival] == :continuing and not @sitting.has(rival) {
+          votes[result] <= votes[rival]
+        }
       }
   }
 
@@ -247,7 +291,7 @@ pub fn Count.eliminate_lowest(edit self) -> Candidate {
 
   claim if fails NeedsLot(needs_lot) { @is_stopped_by(needs_lot) }
 
-  choice = @breaker.choose(@with_status(:continuing), :fewest, @rounds)
+  choice = @breaker.choose(@newcomers(:continuing), :fewest, @rounds)
   @decide(:eliminate, choice)
   choice.candidate
 }
@@ -257,7 +301,8 @@ fn Count.decide(edit self, action: Action, choice: Choice) {
   proved require is_justified(
     Decision { round: @rounds.size - 1, action, choice },
     @statuses,
-    @seats_to_fill,
+    @seats,
+    @sitting,
     @breaker,
     @rounds,
   )

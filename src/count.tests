@@ -2,9 +2,14 @@ import ./round { Tally }
 import ./ties { NeedsLot, Tie }
 
 // Makes a count of 100 votes with a quota of 30, and adds its first round.
-fn count_of(seats: Size, votes: List<Int>, lot: List<Candidate>? = none) -> Count {
+fn count_of(
+  seats: Size,
+  votes: List<Int>,
+  lot: List<Candidate>? = none,
+  sitting: List<Candidate> = [],
+) -> Count {
   statuses = votes.map(_ => Status.continuing)
-  var count = Count.new(100, seats, statuses, TieBreaker { rule: :backward, lot })
+  var count = Count.new(100, seats, statuses, TieBreaker { rule: :backward, lot }, Set.of(sitting))
   count.add_round(Round { tally: Tally { votes, lost: 100 - votes.sum() }, quota: 30 })
   count
 }
@@ -43,4 +48,42 @@ test "the lowest continuing candidate is eliminated" {
   var count = count_of(2, [28, 45, 27])
   expect count.eliminate_lowest() == 2
   expect count.statuses == [:continuing, :elected, :eliminated]
+}
+
+test "a sitting member isn't eliminated, or in the tie, however few votes they have" {
+  var count = count_of(3, [each(0, 20), 20, 25, 26], sitting: [0])
+  expect count.eliminate_lowest() == 1
+  expect count.decisions[0].choice.tie is none
+}
+
+test "the last vacancy ends the count, even if others have a quota" {
+  count = count_of(3, [1, 30, 34, 35], sitting: [1, 0])
+  expect count.outline() == [(:elect_with_quota, 3), (:keep_seat, 0), (:keep_seat, 1)]
+  expect count.statuses == [:elected, :elected, :continuing, :elected]
+}
+
+test "a sitting member who's elected fills no vacancy, and comes first among equals" {
+  count = count_of(2, [40, 40, 20], sitting: [1])
+  expect count.outline() == [(:elect_with_quota, 1), (:elect_with_quota, 0)]
+  expect count.decisions.all(decision => decision.choice.tie is none)
+}
+
+test "equal newcomers are tied only if they outnumber the vacancies" {
+  expect count_of(3, [40, 40, 1, 1], sitting: [2]).statuses[..2] == [:elected, :elected]
+  expect count_of(3, [40, 40, 1, 1], sitting: [2, 3]) fails NeedsLot { .. }
+  count = count_of(2, [33, 33, 33], lot: [1, 0, 2], sitting: [2])
+  expect count.outline() == [(:elect_with_quota, 2), (:elect_with_quota, 1)]
+  expect count.decisions[1].choice.tie == Tie { tied: [0, 1], comparisons: [] }
+}
+
+test "the last newcomers take the last vacancies, before the sitting members keep their seats" {
+  expect count_of(each(4, 7), [25, 10, 28, 20], sitting: [2, 0]).outline()
+    == [(:elect_to_last_seats, 3), (:elect_to_last_seats, 1), (:keep_seat, 0), (:keep_seat, 2)]
+}
+
+test "while a vacancy stays open, a sitting member with a quota is elected for it" {
+  expect count_of(4, [10, 40, 50], sitting: [0, 1]).outline()
+    == [(:elect_with_quota, 2), (:elect_with_quota, 1), (:keep_seat, 0)]
+  expect count_of(3, [10, 90], sitting: [0, 1]).outline()
+    == [(:elect_with_quota, 1), (:keep_seat, 0)]
 }

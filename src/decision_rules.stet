@@ -39,6 +39,20 @@ pub spec fn listed(statuses: [Status], wanted: Status) -> [Candidate] {
   }
 }
 
+// Without sitting members, every candidate is a newcomer.
+pub spec fn newcomers(statuses: [Status], wanted: Status, sitting: Set<Candidate>) -> [Candidate] {
+  listed(statuses, wanted).filter(candidate => not sitting.has(candidate))
+}
+
+pub spec fn vacancies_left(statuses: [Status], seats: Int, sitting: Set<Candidate>) -> Int {
+  seats - sitting.size - newcomers(statuses, :elected, sitting).size
+}
+
+// There's a vacancy, and more newcomers than vacancies.
+pub spec fn is_contested(statuses: [Status], seats: Int, sitting: Set<Candidate>) -> Bool {
+  0 < vacancies_left(statuses, seats, sitting) < newcomers(statuses, :continuing, sitting).size
+}
+
 pub spec fn over_quota(statuses: [Status], round: Round) -> [Candidate] {
   listed(statuses, :elected).filter(winner => votes_of(round.tally.votes, winner) > round.quota)
 }
@@ -53,7 +67,8 @@ pub spec fn nobody_has_quota(statuses: [Status], round: Round) -> Bool {
 pub spec fn is_justified(
   decision: Decision,
   statuses: [Status],
-  seats_to_fill: Int,
+  seats: Int,
+  sitting: Set<Candidate>,
   breaker: TieBreaker,
   rounds: [Round],
 ) -> Bool {
@@ -62,25 +77,32 @@ pub spec fn is_justified(
   round = rounds.last() else return false
   choice = decision.choice
   continuing = listed(statuses, :continuing)
-  vacancies = seats_to_fill - statuses.count(status => status == :elected)
-  is_contested = statuses.count(status => status == :continuing) > vacancies
+  contenders = newcomers(statuses, :continuing, sitting)
+  vacancies = vacancies_left(statuses, seats, sitting)
   leaders = sharing_extreme(continuing, :most, round.tally.votes)
-  vacancies > 0 and match decision.action {
-    :elect_with_quota => leaders.has(choice.candidate)
+  match decision.action {
+    :elect_with_quota => vacancies > 0
+      and leaders.has(choice.candidate)
       and votes_of(round.tally.votes, choice.candidate) >= round.quota
-      and if leaders.size <= vacancies {
+      and (sitting.has(choice.candidate) or every leader in leaders { not sitting.has(leader) })
+      and if sitting.has(choice.candidate) or leaders.size <= vacancies {
         choice.tie is none
       } else {
         is_explained(choice, breaker, leaders, :most, rounds)
       }
     :elect_to_last_seats =>
-      continuing.has(choice.candidate) and not is_contested and choice.tie is none
-    :pass_surplus => nobody_has_quota(statuses, round)
-      and is_explained(choice, breaker, over_quota(statuses, round), :most, rounds)
-    :eliminate => continuing.has(choice.candidate)
-      and is_contested
+      contenders.has(choice.candidate) and contenders.size <= vacancies and choice.tie is none
+    :keep_seat => continuing.has(choice.candidate)
+      and sitting.has(choice.candidate)
+      and (vacancies == 0 or contenders.is_empty())
+      and choice.tie is none
+    :pass_surplus => is_contested(statuses, seats, sitting)
       and nobody_has_quota(statuses, round)
-      and is_explained(choice, breaker, continuing, :fewest, rounds)
+      and is_explained(choice, breaker, over_quota(statuses, round), :most, rounds)
+    :eliminate => contenders.has(choice.candidate)
+      and is_contested(statuses, seats, sitting)
+      and nobody_has_quota(statuses, round)
+      and is_explained(choice, breaker, contenders, :fewest, rounds)
   }
 }
 
@@ -88,25 +110,25 @@ pub spec fn is_justified(
 pub spec fn is_stopped_by(
   needs_lot: NeedsLot,
   statuses: [Status],
-  seats_to_fill: Int,
+  seats: Int,
+  sitting: Set<Candidate>,
   breaker: TieBreaker,
   rounds: [Round],
 ) -> Bool {
   opaque
 
   round = rounds.last() else return false
-  continuing = listed(statuses, :continuing)
-  vacancies = seats_to_fill - statuses.count(status => status == :elected)
-  leaders = sharing_extreme(continuing, :most, round.tally.votes)
+  leaders = sharing_extreme(listed(statuses, :continuing), :most, round.tally.votes)
   is_tie_among = if not nobody_has_quota(statuses, round) {
     needs_lot.extreme == :most
-      and leaders.size > vacancies
+      and (every leader in leaders { not sitting.has(leader) })
+      and leaders.size > vacancies_left(statuses, seats, sitting)
       and needs_a_lot(needs_lot.tie, breaker, leaders, :most, rounds)
   } else if needs_lot.extreme == :most {
     needs_a_lot(needs_lot.tie, breaker, over_quota(statuses, round), :most, rounds)
   } else {
-    needs_a_lot(needs_lot.tie, breaker, continuing, :fewest, rounds)
+    needs_a_lot(needs_lot.tie, breaker, newcomers(statuses, :continuing, sitting), :fewest, rounds)
   }
 
-  0 < vacancies < statuses.count(status => status == :continuing) and is_tie_among
+  is_contested(statuses, seats, sitting) and is_tie_among
 }
