@@ -52,12 +52,26 @@ data Setup {
   ties: TieRule,
   lot_seed: u32 = 0,
   has_lot: Bool = false,
+  members: List<Candidate> = [],
 }
 
 fn Setup.standing(self) -> List<Size> {
   everyone: List<Size> = List.filled_by(candidates, each => each)
   everyone.filter(each => each != @withdrawn)
 }
+
+// The command refuses a sitting member who has withdrawn, and members who leave no vacancy.
+fn Setup.sitting(self) -> List<Size> {
+  var sitting = List<Size>()
+  for member in @members {
+    if member != @withdrawn and sitting.size < @seats - 1 { sitting.push_unique(member) }
+  }
+
+  sitting
+}
+
+// Returns the same count without sitting members.
+fn Setup.plain(self) -> Setup { Setup { ..self, members: [] } }
 
 fn Setup.lot(self) -> List<Size>? {
   if not @has_lot { return none }
@@ -84,7 +98,8 @@ fn Setup.file(self, lines: [Line]) -> Text {
 fn Setup.printed_sheet(self, lines: [Line]) -> Text {
   election = blt.parse(@file(lines))
   precision = Precision { places: @places, rounding: @rounding }
-  rules = Rules { method: @method, precision, breaker: TieBreaker { rule: @ties, lot: @lot() } }
+  breaker = TieBreaker { rule: @ties, lot: @lot() }
+  rules = Rules { method: @method, precision, breaker, sitting: Set.of(@sitting()) }
 
   sheet.write(election, rules, tabulate(election, rules))
 }
@@ -131,6 +146,7 @@ fn Setup.modeled(self, lines: [Line]) -> Answer {
   model.count(Contest {
     ballots: @ballots(lines),
     standing: @standing().map(each => Int(each)),
+    sitting: @sitting().map(each => Int(each)),
     lot: @lot()?.map(each => Int(each)),
     seats: @seats,
     is_meek: @method == :meek,
@@ -154,7 +170,9 @@ test "every printed figure, reason, winner and warning matches a plain model" (
     return
   }
 
-  expect read_back(setup.printed_sheet(lines)) == setup.modeled(lines)
+  for counted in [setup.plain(), setup] {
+    expect read_back(counted.printed_sheet(lines)) == counted.modeled(lines)
+  }
 }
 
 // These elections are made close, and the test checks that each way of ending a tie came up.
@@ -198,12 +216,18 @@ test "a tie that takes two earlier rounds to break gives the figures of each" {
   expect printed.reasons.count(((round, line)) => round == 3 and line.starts_with("In round")) == 2
 }
 
+fn is_election(line: Str) -> Bool {
+  line.contains("is elected") or line.contains("keeps the seat")
+}
+
 test "each table's changes and statuses, and the result, follow from the rest of the sheet" (
-  setup: Setup,
+  generated: Setup,
   lines: List<Line>,
 ) {
+  setup = each(generated.plain(), generated)
   if setup.ballots(lines).is_empty() { return }
   printed = setup.printed_sheet(lines)
+  sitting = setup.sitting().map(member => Int(member))
   reasons = read_back(printed).reasons
   tables = printed.split_text("\n\n").filter(block => block.starts_with("  Candidate"))
   for at, text in tables {
@@ -215,16 +239,22 @@ test "each table's changes and statuses, and the result, follow from the rest of
       expect figures(row)
         == if change == 0 { [last_figure(row)] } else { [change, last_figure(row)] }
       decided = reasons.filter(((round, line)) => round <= at + 1 and line.starts_with(row[2..4]))
-      for status in ["elected", "eliminated"] {
-        expect row.ends_with(status) == decided.any(((_, line)) => line.contains("is {status}"))
-      }
+      is_elected = decided.any(((_, line)) => is_election(line))
+      is_sitting = names.find(row[2]) is some(candidate) and sitting.has(candidate)
+      expect row.ends_with("elected") == is_elected
+      expect row.ends_with("eliminated")
+        == decided.any(((_, line)) => line.contains("is eliminated"))
+      expect row.ends_with("sitting") == (is_sitting and not is_elected)
     }
   }
 
   if not printed.contains("NO RESULT") {
-    elections = reasons.filter(((_, line)) => line.contains("is elected"))
-    result = elections.map(((round, line)) => "  {line[..1]}  in round {round}\n").join("")
-    expect printed.contains("\nElected\n{result}")
+    result = reasons.filter(((_, line)) => is_election(line)).map(((round, line)) => {
+      kind = if sitting.has(candidate_named(line)) { "  sitting" } else { "  new" }
+      "  {line[..1]}  in round {round}{if sitting.is_empty() { "" } else { kind }}\n"
+    })
+
+    expect printed.contains("\nElected\n{result.join("")}")
   }
 }
 
@@ -242,9 +272,10 @@ test "the sheet says how many papers had each mismark" (setup: Setup, lines: Lis
 }
 
 test "the printed figures add up, and nobody holds less than nothing" (
-  setup: Setup,
+  generated: Setup,
   lines: List<Line>,
 ) {
+  setup = each(generated.plain(), generated)
   valid = setup.ballots(lines).size
   if valid == 0 { return }
   for round in read_back(setup.printed_sheet(lines)).rounds {
@@ -254,10 +285,11 @@ test "the printed figures add up, and nobody holds less than nothing" (
 }
 
 test "shuffling the ballots changes nothing on the sheet" (
-  setup: Setup,
+  generated: Setup,
   lines: List<Line>,
   seed: u32,
 ) {
+  setup = each(generated.plain(), generated)
   if setup.ballots(lines).is_empty() { return }
   var one_by_one = lines.flat_map(line => List.filled(line.voters, Line { ..line, voters: 1 }))
   var rng = random.new(seed)
@@ -266,12 +298,13 @@ test "shuffling the ballots changes nothing on the sheet" (
 }
 
 // This is what a transferable vote is for. The voters need a little over their quotas, since
-// rounding may take a fraction of a vote from them.
+// rounding may take a fraction of a vote from them. It isn't promised of a recount, where a sitting
+// member keeps a seat whatever the votes.
 test "voters who rank a slate first win a seat for each quota that they make up" (
   generated: Setup,
   lines: List<Line>,
 ) {
-  setup = Setup { ..generated, places: max(generated.places, 5), has_lot: true }
+  setup = Setup { ..generated.plain(), places: max(generated.places, 5), has_lot: true }
   ballots = setup.ballots(lines)
   if ballots.is_empty() { return }
   winners = read_back(setup.printed_sheet(lines)).winners
@@ -325,4 +358,44 @@ test "withdrawing candidates from outside the file reads it as if it had withdra
   }
 
   expect blt.parse(setup.file(lines), also) == expected
+}
+
+// Returns a close election, in which many have equal votes.
+fn close_election(edit rng: random.Rng) -> List<Line> {
+  List.filled_by(4 + rng.below(14), _ => {
+    Line { voters: 1, marks: List.filled_by(1 + rng.below(3), _ => rng.below(candidates)) }
+  })
+}
+
+// The test checks that each of a recount's own turns came up.
+test "close recounts are decided and explained as the model does" {
+  (method, ties, has_lot) = (each(Method.all), each(TieRule.all), each(true, false))
+  var rng = random.new(2), sheets = List<Text>()
+  for lot_seed in 0..300 {
+    lines = close_election(edit rng)
+    setup = Setup {
+      seats: 2 + rng.below(4),
+      method,
+      rounding: Rounding.all[rng.below(3)],
+      ties,
+      lot_seed: u32(lot_seed),
+      has_lot,
+      members: List.filled_by(1 + rng.below(5), _ => rng.below(candidates)),
+    }
+
+    printed = setup.printed_sheet(lines)
+    expect read_back(printed) == setup.modeled(lines)
+    sheets.push(printed)
+  }
+
+  for words in ["keeps the seat", "of the newcomers", "a seat for everyone", "are tied"] {
+    expect sheets.any(text => text.contains(words))
+  }
+
+  // Equal newcomers had a quota, and outnumbered the vacancies.
+  expect not has_lot or sheets.any(text => {
+    lines = text.lines()
+    lines[1..].find_where(line => line.contains("By lot")) is some(at)
+      and lines[at + 2].contains("reached the quota")
+  })
 }

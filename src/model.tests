@@ -3,7 +3,8 @@
 pub data Contest {
   ballots: List<List<Int>>,
   standing: List<Int>,
-  lot: List<Int>?,  // The most favored first.
+  sitting: List<Int>,  // Empty unless it's a recount.
+  lot: List<Int>?,     // The most favored first.
   seats: Int,
   is_meek: Bool,
   one_vote: Int,
@@ -109,7 +110,7 @@ fn Model.fill_seats(edit self) {
   loop {
     @rounds.push(if @contest.is_meek { @settle() } else { @add_up_piles() })
     winners_before = @winners.size
-    @elect()
+    if @contest.sitting.is_empty() { @elect() } else { @elect_in_recount() }
     if @winners.size == @contest.seats or @hopeful.is_empty() { break }
     if not @contest.is_meek {
       @move_a_pile()
@@ -216,9 +217,47 @@ fn Model.elect(edit self) {
   }
 }
 
+fn Model.newcomers(self) -> List<Int> { @hopeful.filter(each => not @contest.sitting.has(each)) }
+
+fn Model.vacancies(self) -> Int {
+  @contest.seats - @contest.sitting.size - @winners.count(each => not @contest.sitting.has(each))
+}
+
+fn Model.seat(edit self, winner: Int, why: Str) {
+  @say("{name(winner)} {why}.")
+  @winners.push(winner)
+  @hopeful.retain(each => each != winner)
+}
+
+fn Model.elect_in_recount(edit self) {
+  now = @now()
+  loop {
+    with_quota = @hopeful.filter(each => now.votes[each] >= now.quota)
+    first =
+      with_quota.min_by(each => (-now.votes[each], not @contest.sitting.has(each), each)) else break
+    if @vacancies() == 0 { break }
+    equals = @newcomers().filter(each => now.votes[each] == now.votes[first])
+    is_tie = not @contest.sitting.has(first) and equals.size > @vacancies()
+    winner = if is_tie { @pick(equals, "most") } else { first }
+    @seat(winner, "has reached the quota, and is elected")
+  }
+
+  if @newcomers().size <= @vacancies() {
+    for winner in @newcomers().sorted_by(each => (-now.votes[each], each)) {
+      @seat(winner, "is elected, since there's a seat for everyone who's left")
+    }
+  }
+
+  if @vacancies() > 0 and not @newcomers().is_empty() { return }
+  for member in @contest.sitting.sorted() {
+    if not @winners.has(member) { @seat(member, "is a sitting member, and keeps the seat") }
+  }
+}
+
 fn Model.eliminate(edit self) -> Int {
-  loser = @pick(@hopeful, "fewest")
-  @say("{name(loser)} has the fewest votes, and is eliminated.")
+  loser = @pick(@newcomers(), "fewest")
+  among = if @contest.sitting.is_empty() { "" } else { " of the newcomers" }
+  @say("{name(loser)} has the fewest votes{among}, and is eliminated.")
   @begin_round("the ballots of {name(loser)} move on")
   @hopeful.retain(each => each != loser)
   loser

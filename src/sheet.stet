@@ -61,6 +61,8 @@ fn Sheet.names(self, candidates: [Candidate]) -> Text {
   listed(candidates.map(each => @name(each)))
 }
 
+fn Sheet.is_recount(self) -> Bool { not @rules.sitting.is_empty() }
+
 fn Sheet.amount(self, units: Int) -> Text { @rules.precision.format(units) }
 
 fn Sheet.rules_table(self) -> Text {
@@ -77,6 +79,10 @@ fn Sheet.rules_table(self) -> Text {
   if @rules.breaker.lot is some(lot) { rows.push(["Lot, most favored first", @names(lot)]) }
   if not @election.withdrawn.is_empty() {
     rows.push(["Withdrawn", @names(@count.with_status(:withdrawn))])
+  }
+
+  if @is_recount() {
+    rows.push(["Sitting members", @names(@rules.sitting.keys().sorted())])
   }
 
   unicode.format_table(rows, [])
@@ -139,7 +145,12 @@ fn Sheet.round_table(self, round: Size, statuses: [Status]) -> Text {
   for candidate, status in statuses {
     if status == :withdrawn { continue }
     var row = @row(@name(candidate), before.votes[candidate], now.votes[candidate])
-    if status != :continuing { row.push(status.name) }
+    if status != :continuing {
+      row.push(status.name)
+    } else if @rules.sitting.has(candidate) {
+      row.push("sitting")
+    }
+
     rows.push(row)
   }
 
@@ -164,6 +175,10 @@ fn Sheet.decision(self, decision: Decision) -> Text {
     if tie.left().size > 1 { text += "  By lot among {@names(tie.left())}: {name}.\n" }
   }
 
+  if decision.action == :eliminate and @is_recount() {
+    return text + "{name} has the fewest votes of the newcomers, and is eliminated.\n"
+  }
+
   text + "{name} {decision.action.description}.\n"
 }
 
@@ -186,7 +201,13 @@ fn Sheet.result(self) -> Text {
   var rows = List<List<Text>>()
   for decision in @count.decisions {
     if decision.action.status == :elected {
-      rows.push([@name(decision.choice.candidate), "in round {decision.round + 1}"])
+      winner = decision.choice.candidate
+      var row: List<Text> = [@name(winner), "in round {decision.round + 1}"]
+      if @is_recount() {
+        row.push(if @rules.sitting.has(winner) { "sitting" } else { "new" })
+      }
+
+      rows.push(row)
     }
   }
 

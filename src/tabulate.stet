@@ -4,6 +4,7 @@ import ./count { Count, Status, how_many }
 import ./election { Election }
 import ./gregory
 import ./gregory_rules
+import ./marks { Candidate }
 import ./meek
 import ./meek_rules
 import ./precision { Places, Precision }
@@ -19,7 +20,8 @@ pub data Rules {
   method: Method,
   precision: Precision,
   breaker: TieBreaker,
-  seed: Text? = none,  // What the lot was drawn from, if it wasn't drawn by hand.
+  seed: Text? = none,               // What the lot was drawn from, if it wasn't drawn by hand.
+  sitting: Set<Candidate> = Set(),  // In a recount, the members who keep their seats.
 }
 
 // Returns the fewest places that are enough for this many valid ballots, if the rules have too few.
@@ -81,11 +83,13 @@ pub fn tabulate(election: Election, rules: Rules) -> Outcome {
   // Count's own claims are about this election and these rules.
   claim result.count.breaker == rules.breaker
   claim result.count.seats == election.seats
+  claim result.count.sitting == rules.sitting
   claim result.count.seats_to_fill == min(election.seats, standing(election))
   claim result.count.first_statuses == first_statuses(election)
 
   total = election.ballots.total * rules.precision.one_vote()
-  var count = Count.new(total, election.seats, first_statuses(election), rules.breaker)
+  var count =
+    Count.new(total, election.seats, first_statuses(election), rules.breaker, rules.sitting)
   var needs_lot: NeedsLot? = none
   match rules.method {
     :gregory => gregory.run(edit count, election.ballots, rules.precision)
