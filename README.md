@@ -19,6 +19,7 @@ The first two counts print [club.gregory.txt](examples/club.gregory.txt) and
 | `--ties` | `backward`, `forward` or `lot` | `backward` |
 | `--lot` or `--seed` | the lot, as [Ties](#ties) explains | none |
 | `--withdraw` | candidates' numbers, as in `1,5`, to count as if the file had also withdrawn them | none |
+| `--sitting` | the numbers of the members who keep their seats in a recount, as in `2,3` | none |
 
 The exit code is 0 for a finished count, 1 for a wrong ballot file, 2 for a wrong option or a file
 that can't be read, 3 for a tie that needs a lot, and 4 if the sheet couldn't be written.

@@ -12,6 +12,7 @@ import ./lot
 import ./marks { Candidate }
 import ./precision { Places, Precision, Rounding }
 import ./sheet
+import ./sitting
 import ./tabulate { Method, Rules, tabulate }
 import ./ties { TieBreaker, TieRule }
 
@@ -25,6 +26,7 @@ data Options {
   lot: Text?,  // every candidate's number as drawn by hand, the most favored first, as in 3,1,2
   seed: Seed?,  // draw the lot from this text instead
   withdraw: Text?,  // count as if the file had also withdrawn these candidates, as in 1,5
+  sitting: Text?,  // recount for the vacancies, while these members keep their seats, as in 2,3
 } where lot is none or seed is none, "give --lot or --seed, but not both"
 
 type Seed = Text where is_plain_line(it), "must be one line of text, and not blank"
@@ -39,7 +41,8 @@ Options is cli.Cli {
   rounding as "--rounding",
   ties as "--ties",
   lot as "--lot ORDER",
-  withdraw as "--withdraw LIST"
+  withdraw as "--withdraw LIST",
+  sitting as "--sitting LIST"
 }
 
 table Exit        | code: u8 {
@@ -79,6 +82,13 @@ fn chosen_lot(options: Options, election: Election) -> List<Candidate>? {
   }
 }
 
+fn chosen_members(options: Options, election: Election) -> Set<Candidate> {
+  text = options.sitting else return Set()
+  sitting.parse(text, election) catch e {
+    fail Failure { exit: :bad_command, message: "--sitting: {e.message}" }
+  }
+}
+
 fn chosen_rules(options: Options, election: Election) -> Rules {
   usual = options.method.usual_precision
   precision = Precision {
@@ -87,7 +97,8 @@ fn chosen_rules(options: Options, election: Election) -> Rules {
   }
 
   breaker = TieBreaker { rule: options.ties, lot: chosen_lot(options, election) }
-  Rules { method: options.method, precision, breaker, seed: options.seed }
+  members = chosen_members(options, election)
+  Rules { method: options.method, precision, breaker, seed: options.seed, sitting: members }
 }
 
 fn run(options: Options) {

@@ -6,6 +6,11 @@ const club_by_gregory: Str = embed "../examples/club.gregory.txt"
 const club_by_meek: Str = embed "../examples/club.meek.txt"
 const allotment: Str = embed "../examples/allotment.blt"
 const without_ada: Str = embed "../test/sheets/without_ada.txt"
+const recount_by_gregory: Str = embed "../examples/allotment.recount.txt"
+const recount_by_meek: Str = embed "../test/sheets/recount_by_meek.txt"
+const tie_for_vacancy: Str = embed "../test/sheets/tie_for_vacancy.txt"
+const recount_needs_lot: Str = embed "../test/sheets/recount_needs_lot.txt"
+const too_few_newcomers: Str = embed "../test/sheets/too_few_newcomers.txt"
 const level = "2 1\n1 1 0\n1 2 0\n0\n\"Ada\"\n\"Bo\"\n\"Club\"\n"
 
 fn with_tool(scene: fn()) {
@@ -193,7 +198,7 @@ test "--withdraw gives the sheet of a file that withdraws the same candidates" w
 
 test "a wrong list of candidates exits with 2, and names its option" with scenarios {
   with_tool(() => {
-    option = "--withdraw"
+    option = each("--withdraw", "--sitting")
     unknown = "expected a candidate's number from 1 to 2, but found"
     (list, message) = each(
       ("", "{unknown} \"\""),
@@ -218,5 +223,70 @@ test "withdrawals that leave no valid ballot exit with 1, as a wrong file still 
     input = each("", "two 1\n", level[..20])
     ran = run_command("--method meek --withdraw 1 -", input: input)
     expect ran.exit_code == 1 and ran == run_command("--method meek -", input: input)
+  })
+}
+
+test "a recount fills the vacancy, and unseats nobody" with scenarios {
+  with_tool(() => {
+    options = "--withdraw 1 --sitting {each("2,3", "3,2")} allotment.blt"
+    expect run_command("--method gregory {options}") == CommandResult { stdout: recount_by_gregory }
+    expect run_command("--method meek --places 4 {options}")
+      == CommandResult { stdout: recount_by_meek }
+  })
+}
+
+test "the original lot breaks a tie for the last vacancy" with scenarios {
+  with_tool(() => {
+    input = "6 4\n24 2 0\n24 3 0\n24 5 0\n3 4 0\n20 1 6 0\n5 1 0\n0\n"
+      + "\"Ada\"\n\"Bo\"\n\"Cy\"\n\"Dee\"\n\"Eli\"\n\"Fay\"\n\"Parish council\"\n"
+    options = "--method gregory --places 2 --lot 5,1,3,2,4,6 --withdraw 1 --sitting 4,5,6"
+    expect run_command("{options} -", input: input) == CommandResult { stdout: tie_for_vacancy }
+  })
+}
+
+test "a recount stops for a lot and warns, as any count does" with scenarios {
+  with_tool(() => {
+    input = "6 2\n4 1 6 0\n2 2 0\n2 3 0\n2 4 0\n3 5 0\n0\n"
+      + "\"Ada\"\n\"Bo\"\n\"Cy\"\n\"Dee\"\n\"Eli\"\n\"Fay\"\n\"Club officers\"\n"
+    ran = run_command("--method meek --places 1 --withdraw 1 --sitting 3 -", input: input)
+    expect ran.exit_code == 3 and ran.stdout == recount_needs_lot
+  })
+}
+
+test "a recount with too few newcomers says how many seats are left" with scenarios {
+  with_tool(() => {
+    input = "5 4\n-5\n9 1 2 0\n6 2 0\n1 3 0\n2 4 0\n1 5 4 0\n0\n"
+      + "\"Ada\"\n\"Bo\"\n\"Cy\"\n\"Dee\"\n\"Eli\"\n\"Trustees\"\n"
+    expect run_command("--method gregory --places 2 --withdraw 1,5 --sitting 2,3 -", input: input)
+      == CommandResult { stdout: too_few_newcomers }
+  })
+}
+
+test "--sitting works without --withdraw" with scenarios {
+  with_tool(() => {
+    input = allotment.replace("6 3\n", "6 3\n-1\n")
+    expect run_command("--method gregory --sitting 2,3 -", input: input)
+      == CommandResult { stdout: recount_by_gregory }
+  })
+}
+
+test "a sitting member who has withdrawn is refused" with scenarios {
+  with_tool(() => {
+    stderr = "tally: --sitting: candidate 1 has withdrawn, and can't keep a seat\n"
+    expect run_command("--method gregory --withdraw 1 --sitting 1,2 allotment.blt")
+      == CommandResult { exit_code: 2, stderr }
+
+    input = allotment.replace("6 3\n", "6 3\n-1\n")
+    expect run_command("--method meek --sitting 2,1 -", input: input)
+      == CommandResult { exit_code: 2, stderr }
+  })
+}
+
+test "sitting members who leave no vacancy are refused" with scenarios {
+  with_tool(() => {
+    stderr = "tally: --sitting: these members leave no vacancy, since the file has 3 seats\n"
+    members = each("2,3,4", "2,3,4,5")
+    expect run_command("--method gregory --withdraw 1 --sitting {members} allotment.blt")
+      == CommandResult { exit_code: 2, stderr }
   })
 }
