@@ -399,3 +399,63 @@ test "close recounts are decided and explained as the model does" {
       and lines[at + 2].contains("reached the quota")
   })
 }
+
+// Recounts with each choice of sitting members, and checks what a recount promises. Returns how
+// many of those recounts had to overrule the plain count.
+fn check_every_recount(generated: Setup, lines: [Line]) -> Int {
+  plain = generated.plain()
+  plain_winners = read_back(plain.printed_sheet(lines)).winners
+  everyone: List<Candidate> = List.filled_by(candidates, each => each)
+  var overruled = 0
+  for choice in 1..2.pow(candidates) {
+    setup = Setup { ..plain, members: everyone.filter(each => ((choice >> each) & 1) == 1) }
+    sitting = setup.sitting().map(member => Int(member))
+    if sitting.size < setup.members.size { continue }  // The command would refuse these.
+
+    printed = read_back(setup.printed_sheet(lines))
+    for (_, line) in printed.reasons {
+      if line.contains("is eliminated") { expect not sitting.has(candidate_named(line)) }
+    }
+
+    are_elected_anyway = sitting.all(member => plain_winners.has(member))
+    if are_elected_anyway { expect printed.winners == plain_winners }
+    if printed.winners.is_empty() {
+      expect not setup.has_lot
+      continue
+    }
+
+    expect sitting.all(member => printed.winners.has(member))
+    expect printed.winners.size == min(setup.seats, setup.standing().size)
+    if not are_elected_anyway and not plain_winners.is_empty() { overruled += 1 }
+  }
+
+  overruled
+}
+
+test "a recount unseats nobody, and changes no result that unseats nobody" (
+  setup: Setup,
+  lines: List<Line>,
+) {
+  if setup.ballots(lines).is_empty() { return }
+  _ = check_every_recount(setup, lines)
+}
+
+test "a recount keeps those promises in close elections, where ties and rounding decide" {
+  (method, ties, has_lot) = (each(Method.all), each(TieRule.all), each(true, false))
+  var rng = random.new(3), overruled = 0
+  for lot_seed in 0..40 {
+    rounding = Rounding.all[rng.below(3)]
+    setup = Setup {
+      seats: 2 + rng.below(3),
+      method,
+      rounding,
+      ties,
+      lot_seed: u32(lot_seed),
+      has_lot,
+    }
+
+    overruled += check_every_recount(setup, close_election(edit rng))
+  }
+
+  expect overruled > 0
+}

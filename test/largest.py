@@ -17,11 +17,11 @@ for _ in range(LINES):
     lines.append(" ".join(map(str, [BALLOTS // LINES, *ranks, 0])))
 
 
-def count(lines, method, rounding, places="9"):
+def count(lines, method, rounding, places="9", more=()):
     names = [f'"Candidate{number}"' for number in numbers]
     text = "\n".join([f"{CANDIDATES} {SEATS}", *lines, "0", *names, '"Largest"'])
     options = ["--method", method, "--places", places, "--rounding", rounding, "--seed", "1"]
-    command = [os.environ["PROGRAM"], *options, "-"]
+    command = [os.environ["PROGRAM"], *options, *more, "-"]
     return subprocess.run(command, input=text, stdout=subprocess.PIPE, text=True, check=True).stdout
 
 
@@ -29,17 +29,34 @@ def last_figure(row):
     return int(re.findall(r"-?\d+\.\d{9}", row)[-1].replace(".", ""))
 
 
+def check_sums(sheet):
+    blocks = sheet.split("\n\n")
+    tables = [block.splitlines()[1:] for block in blocks if block.startswith("  Candidate ")]
+    valid = int(re.search(r"Valid ballots +(\d+)", sheet)[1])
+    assert len(tables) > SEATS
+    for *rows, total in tables:
+        assert sum(map(last_figure, rows)) == last_figure(total) == valid * 10**9
+    assert blocks[-1].count(" in round ") == SEATS
+    return valid
+
+
+def winners(sheet):
+    return {int(number) for number in re.findall(r"Candidate(\d+) +in round", sheet)}
+
+
 shuffled = rng.sample(lines, len(lines))
 for method in ["gregory", "meek"]:
     for rounding in ["down", "up", "nearest"]:
         sheet = count(lines, method, rounding)
-        blocks = sheet.split("\n\n")
-        tables = [block.splitlines()[1:] for block in blocks if block.startswith("  Candidate ")]
-        assert len(tables) > SEATS
-        for *rows, total in tables:
-            assert sum(map(last_figure, rows)) == last_figure(total) == BALLOTS * 10**9
-        assert blocks[-1].count(" in round ") == SEATS
+        assert check_sums(sheet) == BALLOTS
         assert count(shuffled, method, rounding) == sheet
 
 sheet = count(lines, "meek", "up", places="8")
 assert sheet.endswith(f"A Meek count of {BALLOTS} valid ballots needs --places 9 or more.\n")
+
+# The favorite resigns, and the two least popular candidates are among the sitting members.
+for method in ["gregory", "meek"]:
+    sheet = count(lines, method, "up", more=["--withdraw", "1", "--sitting", "30,2,3,29"])
+    only_for_favorite = sum(set(line.split()[1:-1]) == {"1"} for line in lines)
+    assert check_sums(sheet) == BALLOTS - only_for_favorite * (BALLOTS // LINES)
+    assert winners(sheet) == {2, 3, 4, 5, 6, 7, 8, 29, 30}
