@@ -1,7 +1,8 @@
 // The record of a count, and the decisions that are the same under every method: who's elected,
 // who's eliminated and when it's over. A method only moves the votes, and adds a round each time.
 import ./decision_rules {
-  is_contested, is_justified, listed, only_elects, over_quota, statuses_after,
+  are_in_the_count, newcomers, vacancies_left, is_contested, is_justified, listed, only_elects,
+  over_quota, statuses_after,
 }
 import ./marks { Candidate }
 import ./round { Round, Transfer, votes_of }
@@ -35,7 +36,16 @@ pub type Count {
   claim every round in @rounds { round.tally.accounts_for(@total) }
   // There are never too many winners, and always enough candidates left to fill the seats.
   claim how_many(@statuses, :elected) <= @seats_to_fill
-  claim how_many(@statuses, :elected) + how_many(@statuses, :continuing) >= @seats_to_fill
+  claim @seats_to_fill
+    == min(@seats, how_many(@statuses, :elected) + how_many(@statuses, :continuing))
+  // A sitting member is never out, and the newcomers never take a seat that's kept for one.
+  claim are_in_the_count(@sitting, @statuses)
+  claim vacancies_left(@statuses, @seats, @sitting) >= 0
+  // Everyone who's left is a sitting member or a newcomer.
+  claim how_many(@statuses, :elected) + how_many(@statuses, :continuing)
+    == @sitting.size
+      + newcomers(@statuses, :elected, @sitting).size
+      + newcomers(@statuses, :continuing, @sitting).size
   // Only a recorded decision changes a status, and each was right when it was made.
   claim @statuses == statuses_after(@first_statuses, @decisions)
   claim every at, decision in @decisions {
@@ -75,6 +85,7 @@ pub fn Count.new(
   require not statuses.has(:elected)
   require sitting.size <= seats, sitting.all(member => statuses.get(member) == :continuing)
 
+  proof decision_rules.members_are_counted(statuses, sitting)
   seats_to_fill = min(seats, how_many(statuses, :continuing))
   Count {
     total,
@@ -90,9 +101,15 @@ pub fn Count.new(
 pub fn Count.seats_left(self) -> Int { @seats_to_fill - how_many(@statuses, :elected) }
 
 // Returns how many more newcomers there's a seat for, whether or not so many stand.
-pub fn Count.vacancies(self) -> Int { @seats - @sitting.size - @newcomers(:elected).size }
+pub fn Count.vacancies(self) -> Int {
+  claim result == vacancies_left(@statuses, @seats, @sitting)
+
+  @seats - @sitting.size - @newcomers(:elected).size
+}
 
 pub fn Count.newcomers(self, wanted: Status) -> List<Candidate> {
+  claim result == newcomers(@statuses, wanted, @sitting)
+
   @with_status(wanted).filter(candidate => not @sitting.has(candidate))
 }
 
@@ -194,8 +211,9 @@ fn Count.elect_with_quota(edit self) {
   claim if @breaker.lot is not none { succeeds }
   claim if fails NeedsLot(needs_lot) { @is_stopped_by(needs_lot) }
 
-  while @vacancies() > 0 and @seats_left() > 0 {
-    decreases @seats_left()
+  while @vacancies() > 0 and how_many(@statuses, :continuing) > 0 {
+    invariant only_elects(old @statuses, @statuses)
+    decreases how_many(@statuses, :continuing)
 
     leaders = with_extreme(@with_status(:continuing), :most, @latest().tally.votes)
     if @latest().tally.votes[leaders[0]] < @latest().quota { return }
@@ -204,6 +222,9 @@ fn Count.elect_with_quota(edit self) {
     } else if leaders.size <= @vacancies() {
       Choice { candidate: leaders[0] }
     } else {
+      // These leaders are all newcomers, so the vacancies are contested.
+      proof decision_rules.leaders_are_newcomers(@statuses, @latest().tally.votes, @sitting)
+      prove is_contested(@statuses, @seats, @sitting) and not @nobody_has_quota()
       @breaker.choose(leaders, :most, @rounds)
     }
 
@@ -220,15 +241,17 @@ fn Count.elect_to_last_seats(edit self) {
 
   while not @newcomers(:continuing).is_empty() {
     invariant @newcomers(:continuing).size <= @vacancies()
-    decreases @seats_left()
+    decreases newcomers(@statuses, :continuing, @sitting).size
 
     leaders = with_extreme(@newcomers(:continuing), :most, @latest().tally.votes)
+    prove not @sitting.has(leaders[0])
     @decide(:elect_to_last_seats, Choice { candidate: leaders[0] })
   }
 }
 
 // Ends the count, by electing the sitting members who aren't yet, in order of number.
 fn Count.elect_sitting_members(edit self) {
+  require not @rounds.is_empty()
   proved require @vacancies() == 0 or @newcomers(:continuing).is_empty()
 
   claim terminates
@@ -237,7 +260,7 @@ fn Count.elect_sitting_members(edit self) {
 
   while @with_status(:continuing).first_where(each => @sitting.has(each)) is some(member) {
     invariant @vacancies() == 0 or @newcomers(:continuing).is_empty()
-    decreases @seats_left()
+    decreases how_many(@statuses, :continuing)
 
     @decide(:keep_seat, Choice { candidate: member })
   }
@@ -307,6 +330,28 @@ fn Count.decide(edit self, action: Action, choice: Choice) {
     @rounds,
   )
 
-  if action.status is some(status) { @statuses[choice.candidate] = status }
+  claim @statuses
+    == if action.status is some(status) {
+      (old @statuses).with_item_at(choice.candidate, status)
+    } else {
+      old @statuses
+    }
+
+  claim @decisions == old @decisions + [Decision { round: @rounds.size - 1, action, choice }]
+  claim if action.status == :elected {
+    filled = if @sitting.has(choice.candidate) { 0 } else { 1 }
+    only_elects(old @statuses, @statuses)
+      and how_many(@statuses, :continuing) == how_many(old @statuses, :continuing) - 1
+      and newcomers(@statuses, :continuing, @sitting).size
+        == newcomers(old @statuses, :continuing, @sitting).size - filled
+      and vacancies_left(@statuses, @seats, @sitting)
+        == vacancies_left(old @statuses, @seats, @sitting) - filled
+  }
+
+  if action.status is some(status) {
+    proof decision_rules.one_changes(@statuses, choice.candidate, status, @sitting)
+    @statuses[choice.candidate] = status
+  }
+
   @decisions.push(Decision { round: @rounds.size - 1, action, choice })
 }

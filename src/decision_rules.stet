@@ -1,5 +1,7 @@
 // When a candidate may be elected or eliminated, or have their surplus passed on, as README.md
 // gives it. These rules are only for claims, and never run.
+part proofs/decision_rules
+
 import ./count { Decision, Status }
 import ./marks { Candidate }
 import ./round { Round, votes_of }
@@ -29,6 +31,7 @@ pub spec fn only_elects(before: [Status], after: [Status]) -> Bool {
 // Lists the candidates who have a status, in the order of their numbers.
 pub spec fn listed(statuses: [Status], wanted: Status) -> [Candidate] {
   claim every candidate in result { candidate < statuses.size and statuses[candidate] == wanted }
+  claim result.size <= statuses.count(status => status == wanted)
 
   last = statuses.last() else return []
   before = listed(statuses[..statuses.size - 1], wanted)
@@ -36,6 +39,12 @@ pub spec fn listed(statuses: [Status], wanted: Status) -> [Candidate] {
     before + [candidate]
   } else {
     before
+  }
+}
+
+pub spec fn are_in_the_count(members: Set<Candidate>, statuses: [Status]) -> Bool {
+  every member in members {
+    member < statuses.size and statuses[member] is :continuing | :elected
   }
 }
 

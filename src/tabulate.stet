@@ -1,6 +1,7 @@
 // Counts an election under the rules that the officials chose.
 import ./ballots { max_ballots }
 import ./count { Count, Status, how_many }
+import ./decision_rules { newcomers }
 import ./election { Election }
 import ./gregory
 import ./gregory_rules
@@ -50,6 +51,15 @@ pub fn tabulate(election: Election, rules: Rules) -> Outcome {
   claim if result.needs_lot is none {
     how_many(result.count.statuses, :elected) == min(election.seats, standing(election))
   }
+
+  // A recount unseats nobody, even if it stops for a lot.
+  claim every member in rules.sitting {
+    result.count.statuses.get(member) is some(status)
+      and (status == :elected or (status == :continuing and result.needs_lot is not none))
+  }
+
+  claim newcomers(result.count.statuses, :elected, rules.sitting).size
+    <= election.seats - rules.sitting.size
 
   claim if rules.breaker.lot is not none { result.needs_lot is none }
   claim if result.needs_lot is some(needs_lot) { result.count.is_stopped_by(needs_lot) }
@@ -107,6 +117,13 @@ pub fn tabulate(election: Election, rules: Rules) -> Outcome {
       )
       :meek => meek_rules.counted_round_is_fair(election.ballots.bundles, round, rules.precision)
     }
+  }
+
+  // A seat is still empty for as long as a sitting member is waiting for it.
+  prove every member in count.sitting {
+    count.statuses[member] == :elected or count.seats_left() > 0
+  } by {
+    decision_rules.member_is_no_newcomer(count.statuses, member, count.sitting)
   }
 
   Outcome { count, needs_lot }
