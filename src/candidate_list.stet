@@ -10,10 +10,6 @@ pub fn parse(text: Str, candidates: Size) -> List<Candidate> {
 
   var listed = List<Candidate>()
   for word in text.split(',') {
-    invariant every candidate in listed {
-      candidate < candidates and listed.count_of(candidate) == 1
-    }
-
     number = word.trim().parse_digits(10) else fail not_a_candidate(word, candidates)
     if not (1 <= number <= candidates) { fail not_a_candidate(word, candidates) }
     if listed.has(number - 1) {

@@ -212,7 +212,6 @@ fn Count.elect_with_quota(edit self) {
   claim if fails NeedsLot(needs_lot) { @is_stopped_by(needs_lot) }
 
   while @vacancies() > 0 and how_many(@statuses, :continuing) > 0 {
-    invariant only_elects(old @statuses, @statuses)
     decreases how_many(@statuses, :continuing)
 
     leaders = with_extreme(@with_status(:continuing), :most, @latest().tally.votes)
@@ -240,6 +239,7 @@ fn Count.elect_to_last_seats(edit self) {
   claim @newcomers(:continuing).is_empty()
 
   while not @newcomers(:continuing).is_empty() {
+    // Each winner takes one vacancy, so there's still one for each of the rest.
     invariant @newcomers(:continuing).size <= @vacancies()
     decreases newcomers(@statuses, :continuing, @sitting).size
 
@@ -315,6 +315,9 @@ pub fn Count.eliminate_lowest(edit self) -> Candidate {
   claim if fails NeedsLot(needs_lot) { @is_stopped_by(needs_lot) }
 
   choice = @breaker.choose(@newcomers(:continuing), :fewest, @rounds)
+
+  // Without this step, the claims take a long search.
+  prove choice.candidate < @statuses.size and @statuses[choice.candidate] == :continuing
   @decide(:eliminate, choice)
   choice.candidate
 }

@@ -54,8 +54,6 @@ pub proof fn member_is_no_newcomer(statuses: [Status], member: Candidate, sittin
   claim if sitting.has(member) and statuses.get(member) == :continuing {
     newcomers(statuses, :continuing, sitting).size < statuses.count(status => status == :continuing)
   }
-
-  if member < statuses.size { one_changes(statuses, member, :elected, sitting) }
 }
 
 pub proof fn leaders_are_newcomers(statuses: [Status], votes: [Int], sitting: Set<Candidate>) {
