@@ -1,8 +1,8 @@
 // The record of a count, and the decisions that are the same under every method: who's elected,
 // who's eliminated and when it's over. A method only moves the votes, and adds a round each time.
 import ./decision_rules {
-  are_in_the_count, newcomers, vacancies_left, is_contested, is_justified, listed, only_elects,
-  over_quota, statuses_after,
+  are_in_the_count, is_contested, is_justified, listed, newcomers, only_elects, over_quota,
+  statuses_after, vacancies_left,
 }
 import ./marks { Candidate }
 import ./round { Round, Transfer, votes_of }
