@@ -109,6 +109,43 @@ in it is treated as having more votes.
 
 If a lot is needed and neither was given, the sheet stops at that tie and declares no result.
 
+## Filling a vacancy
+
+When a member resigns, recount the original file without them, and name the members who stay. In
+[allotment.blt](examples/allotment.blt), Ada (1), Bo (2) and Cy (3) won the three seats, and Ada has
+resigned:
+
+    tmp/tally --method gregory --withdraw 1 --sitting 2,3 examples/allotment.blt
+
+That prints [allotment.recount.txt](examples/allotment.recount.txt), which ends:
+
+    Elected
+      Bo   in round 1  sitting
+      Eli  in round 4  new
+      Cy   in round 4  sitting
+
+With `--withdraw 1` alone, Dee would take Cy's seat. Anyone who declines the seat should be withdrawn
+too, so if Eli (5) does, give `--withdraw 1,5`. The original count's lot or seed can be used again.
+
+Everyone who stands and isn't a sitting member is a newcomer. The vacancies are the file's seats less
+the sitting members. The quota still comes from all the seats, and sitting members receive votes,
+reach the quota and pass on surpluses like anyone else. After each round, under either method:
+
+1. Those with a quota are elected, the most votes first, until newcomers have filled the last
+   vacancy. Among equals, sitting members come first, with no tie. Equal newcomers are tied only if
+   they outnumber the vacancies left. A newcomer who has a quota but finds no vacancy is neither
+   elected nor eliminated.
+2. If there's a vacancy for every continuing newcomer, they're all elected.
+3. If no vacancy or no continuing newcomer is left, the count ends. Each sitting member who isn't yet
+   elected keeps their seat, quota or not, in order of number.
+4. Otherwise surpluses move as usual. Where someone must be eliminated, it's the newcomer with the
+   fewest votes, however few a sitting member has. Only newcomers are in that tie.
+
+Both options take their numbers in any order, and `--withdraw` may repeat someone whom the file
+withdraws. The exit code is 2 if a list is empty, repeats a number or has an unknown one, if a sitting
+member is withdrawn, or if the sitting members leave no vacancy. It's 1 if the withdrawals leave no
+valid ballot.
+
 ## What's proved, and what's tested
 
 The proofs are about the count's record: its rounds, its decisions and their reasons. Apart from one
@@ -150,10 +187,13 @@ record is printed. The rules that they compare the code with are in `src/*_rules
 
 - Every round's quota is the one that the rules give.
 - A winner had reached the quota in the round that elected them, and no continuing candidate had
-  more votes, or else there was a seat for everyone who was left.
-- An eliminated candidate had the fewest votes, and no continuing candidate had a quota. Under
-  Gregory, no surplus was waiting to move, and the one that moves is the largest. Under Meek, the
-  count had settled, though rounding may have left a winner some surplus.
+  more votes, or else there was a seat for everyone who was left, or else they're a sitting member
+  and no vacancy or no continuing newcomer was left.
+- An eliminated candidate had the fewest votes, leaving aside any sitting members, and no continuing
+  candidate had a quota. Under Gregory, no surplus was waiting to move, and the one that moves is the
+  largest. Under Meek, the count had settled, though rounding may have left a winner some surplus.
+- A sitting member is never eliminated, and every finished recount elects them all, with no more
+  newcomers than vacancies. All that's proved about the votes holds for a recount too.
 - A choice has a recorded reason exactly if there was a tie to break. The reason names all who were
   tied, cites the rounds that the chosen rule calls for, and says what their figures show. The lot
   decides only among those whom the rule leaves tied, and by its order.
@@ -174,5 +214,11 @@ paper has, the order that `--lot` or `--seed` gives, and the printed text, inclu
 values. Generated elections have mismarks, and any lot or none. Their printed figures, reasons,
 counts of mismarks, winners and warnings are compared with a separate ballot-by-ballot model. They're
 also checked for adding up, for being the same after a shuffle, and for giving a group of voters the
-seats that its quotas earn. A script counts a billion ballots. The model and the claims both follow
-this page, and neither has been compared with a published count.
+seats that its quotas earn, if there are no sitting members. A script counts and recounts a billion
+ballots. The model and the claims both follow this page, and neither has been compared with a
+published count.
+
+Three things about a recount are only tested too. `--withdraw` gives what an edited file would. Those
+who are elected without a quota are declared in the right order. And if the same count without
+`--sitting` elects all the sitting members anyway, the recount has the same winners, which is tried
+on generated elections with every choice of sitting members.
