@@ -2,7 +2,11 @@
 
 ## Open questions about the spec
 
-None.
+- What should `--drop-zeros` do if the group's going would leave a seat empty? With 3 seats, 5
+  candidates and votes for only 2, the ticket would eliminate the other 3, against rule 4. So there
+  they go one at a time, as without the option, and their tie may need a lot.
+- Should a sitting member with no votes be in the group? The ticket says "all", but rule 12 keeps
+  them in the count. So the group is the newcomers with no votes, if there are two or more.
 
 ## Rules that must always hold
 
@@ -29,6 +33,8 @@ None.
 13. If the same count without `--sitting` elects all the sitting members anyway, the recount has the
     same winners.
 14. `--withdraw` counts exactly as if the file had also withdrawn those candidates.
+15. Candidates are eliminated together only with `--drop-zeros`, and nobody who holds any part of a
+    vote is among them.
 
 ## Other rules that a user would notice
 
@@ -53,7 +59,10 @@ None.
   already. `2=2` is just a mark for candidate 2.
 - Empty ranks after a ballot's last mark or just before an overvote, marks after an overvote, and
   repeats of a withdrawn candidate aren't reported as mismarks.
-- Candidates with no votes are eliminated one at a time too, so two of them need a lot.
+- Without `--drop-zeros`, candidates with no votes are eliminated one at a time too, so two of them
+  need a lot.
+- Under Gregory, a group's ballots that are worth nothing move on like any others, so a later surplus
+  can list them.
 - A lot may list a candidate who has withdrawn, who's then left out of it.
 - If fewer candidates stand than there are seats, all are elected, and the sheet says how many seats
   are left.
