@@ -163,11 +163,12 @@ pub fn Count.add_round(edit self, take round: Round) {
 pub spec fn Count.calls_for(self, transfer: Transfer) -> Bool {
   match transfer {
     :first_preferences => @rounds.is_empty()
-    :elimination(loser) => @has_just_decided(:eliminate, loser)
+    :elimination(losers) => @has_just_eliminated(losers)
     :surplus(surplus) => @has_just_decided(:pass_surplus, surplus.winner)
-    :settling(settling) => match settling.eliminated {
-      some(loser) => @has_just_decided(:eliminate, loser) and not @has_new_winner()
-      none => @has_new_winner()
+    :settling(settling) => if settling.eliminated.is_empty() {
+      @has_new_winner()
+    } else {
+      @has_just_eliminated(settling.eliminated) and not @has_new_winner()
     }
   }
 }
@@ -182,6 +183,10 @@ pub spec fn Count.has_just_decided(self, action: Action, candidate: Candidate) -
     and decision.round == @rounds.size - 1
     and decision.action == action
     and decision.choice.candidate == candidate
+}
+
+spec fn Count.has_just_eliminated(self, losers: [Candidate]) -> Bool {
+  losers is [loser] and @has_just_decided(:eliminate, loser)
 }
 
 // There are more newcomers than vacancies, and no continuing candidate has reached the quota.

@@ -28,6 +28,19 @@ pub spec fn only_elects(before: [Status], after: [Status]) -> Bool {
   }
 }
 
+// The losers were continuing and are now out. Anyone else whose status changed was elected.
+pub spec fn eliminates_only(losers: [Candidate], before: [Status], after: [Status]) -> Bool {
+  after.size == before.size
+    and (every loser in losers { loser < before.size })
+    and every candidate, status in before {
+      if losers.has(candidate) {
+        status == :continuing and after[candidate] == :eliminated
+      } else {
+        after[candidate] == status or (status == :continuing and after[candidate] == :elected)
+      }
+    }
+}
+
 // Lists the candidates who have a status, in the order of their numbers.
 pub spec fn listed(statuses: [Status], wanted: Status) -> [Candidate] {
   claim every candidate in result { candidate < statuses.size and statuses[candidate] == wanted }

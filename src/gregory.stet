@@ -208,9 +208,9 @@ fn Piles.make_next_move(
 
   over_quota = count.winners_over_quota()
   if over_quota.is_empty() {
-    loser = count.eliminate_lowest()
-    @move_on(loser, count.statuses)
-    return :elimination(loser)
+    losers: List<Candidate> = [count.eliminate_lowest()]
+    @move_on(losers, count.statuses)
+    return :elimination(losers)
   }
 
   winner = count.choose_largest_surplus(over_quota)
@@ -218,7 +218,7 @@ fn Piles.make_next_move(
   // A winner who has kept a quota holds nothing more, so no surplus moves twice.
   prove @kept[winner] == 0
   surplus = @keep_quota(winner, quota, precision)
-  @move_on(winner, count.statuses)
+  @move_on([winner], count.statuses)
   :surplus(surplus)
 }
 
@@ -243,13 +243,13 @@ fn Piles.tally(self) -> Tally {
   tally
 }
 
-// Moves a candidate's ballots to their next preferences, at the value that they have.
-fn Piles.move_on(edit self, from: Candidate, statuses: [Status]) {
+// Moves these candidates' ballots to their next preferences, at the value that they have.
+fn Piles.move_on(edit self, from: [Candidate], statuses: [Status]) {
   claim @total() == old @total()
   claim @lost == old @lost
   claim @parcels.size == (old @parcels).size and every at, before in old @parcels {
     @parcels[at]
-      == if before.holder == from {
+      == if before.holder is some(holder) and from.has(holder) {
         Parcel { ..before, holder: first_continuing(before.ranking, statuses) }
       } else {
         before
@@ -257,7 +257,9 @@ fn Piles.move_on(edit self, from: Candidate, statuses: [Status]) {
   }
 
   for edit parcel in @parcels {
-    if parcel.holder == from { parcel.holder = next_preference(parcel.ranking, statuses) }
+    if parcel.holder is some(holder) and from.has(holder) {
+      parcel.holder = next_preference(parcel.ranking, statuses)
+    }
   }
 }
 

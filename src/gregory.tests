@@ -60,5 +60,5 @@ test "the largest surplus goes first, and passes over other winners" {
 
 test "a winner with exactly a quota has nothing to pass on" {
   count = counted(2, [(4, [0, 1]), (3, [1]), (2, [2])])
-  expect count.rounds[1].transfer == :elimination(4)
+  expect count.rounds[1].transfer == :elimination([4])
 }

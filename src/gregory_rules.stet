@@ -4,7 +4,7 @@ part proofs/gregory_rules
 
 import ./ballots { Bundle }
 import ./count { Status }
-import ./decision_rules { only_elects }
+import ./decision_rules { eliminates_only, only_elects }
 import ./marks { Candidate }
 import ./precision { Precision }
 import ./round { Round, Transfer, votes_of }
@@ -32,7 +32,10 @@ pub spec fn moved(
   next = first_continuing(ranking, statuses)
   match transfer {
     :first_preferences => Place { holder: next, value: precision.one_vote() }
-    :elimination(loser) if place.holder == loser => Place { holder: next, value: place.value }
+    :elimination(losers) if place.holder is some(holder) and losers.has(holder) => Place {
+      holder: next,
+      value: place.value,
+    }
     :surplus(surplus) if place.holder == surplus.winner => Place {
       holder: next,
       value: precision.exact_share(place.value, surplus.amount, surplus.held),
@@ -63,9 +66,8 @@ pub spec fn is_due(transfer: Transfer, statuses: [Status], previous: Round) -> B
   opaque
 
   match transfer {
-    :elimination(loser) => status_of(statuses, loser) == :eliminated
-      and status_of(previous.statuses, loser) == :continuing
-      and only_elects(previous.statuses, statuses.with_item_at(loser, :continuing))
+    :elimination(losers) => losers.size == 1
+      and eliminates_only(losers, previous.statuses, statuses)
       and every candidate, status in statuses {
         if status == :elected { votes_of(previous.tally.votes, candidate) <= previous.quota }
       }

@@ -29,7 +29,7 @@ pub fn run(edit count: Count, ballots: Ballots, precision: Precision) {
   claim are_all_adjusted(ballots.bundles, count.rounds, count.seats, precision)
 
   var keep = List.filled(count.statuses.size, precision.one_vote())
-  first = settle(edit keep, count, ballots, precision, none)
+  first = settle(edit keep, count, ballots, precision, [])
   var seats_left_when_settled = count.seats_left()
   prove fractions_in(Round { ..first, transfer: :first_preferences }, precision)
     == fractions_in(first, precision)
@@ -52,11 +52,11 @@ pub fn run(edit count: Count, ballots: Ballots, precision: Precision) {
     // A new winner's surplus may still save the lowest candidate, so it has to move first.
     spec measure = how_many(count.statuses, :continuing) + seats_left_when_settled
     has_new_winner = count.seats_left() < seats_left_when_settled
-    loser: Candidate? = if has_new_winner { none } else { count.eliminate_lowest() }
+    losers: List<Candidate> = if has_new_winner { [] } else { [count.eliminate_lowest()] }
     seats_left_when_settled = count.seats_left()
     prove how_many(count.statuses, :continuing) + seats_left_when_settled < measure
     spec before = keep
-    next = settle(edit keep, count, ballots, precision, loser)
+    next = settle(edit keep, count, ballots, precision, losers)
     proof round_is_adjusted(before, next, ballots.bundles, count.rounds, count.seats, precision)
     count.add_round(next)
     prove how_many(count.statuses, :continuing) + seats_left_when_settled < measure
@@ -81,7 +81,7 @@ fn settle(
   count: Count,
   ballots: Ballots,
   precision: Precision,
-  eliminated: Candidate?,
+  eliminated: [Candidate],
 ) -> Round {
   require keep.all(fraction => fraction >= 0)
   proved require only_winners_pass_on(keep, count.statuses, precision.one_vote())

@@ -28,7 +28,7 @@ test "ballots that reach a winner later raise the surplus" {
     Tally { votes: [812, 888, 700, 0] },
   ]
   expect count.rounds[2].transfer
-    == :settling(Settling { eliminated: 3, adjustments: 1, fractions: [(0, 58)] })
+    == :settling(Settling { eliminated: [3], adjustments: 1, fractions: [(0, 58)] })
   expect count.with_status(:elected) == [0, 1]
 }
 

@@ -28,7 +28,7 @@ pub data Round {
 // How the votes came to be where a round has them.
 pub type Transfer =
   | first_preferences
-  | elimination(Candidate)
+  | elimination(List<Candidate>)
   | surplus(Surplus)
   | settling(Settling)
 
@@ -38,9 +38,9 @@ pub data Surplus { winner: Candidate, amount: Int, held: Int, revaluations: List
 // The value of some ballots before and after a surplus was passed on.
 pub data Revaluation { ballots: Int, before: Int, after: Int }
 
-// Under Meek rules, every round moves all of the surpluses, and any loser's ballots, at once.
+// Under Meek rules, every round moves all of the surpluses, and any losers' ballots, at once.
 pub data Settling {
-  eliminated: Candidate?,
+  eliminated: List<Candidate>,
   adjustments: Int,                   // How many times the fractions were adjusted.
   fractions: List<(Candidate, Int)>,  // How much each winner keeps of a whole vote.
 }

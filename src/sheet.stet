@@ -104,11 +104,12 @@ fn Sheet.papers_table(self) -> Text {
 fn Sheet.round_heading(self, round: Size) -> Text {
   (title, details) = match @count.rounds[round].transfer {
     :first_preferences => ("first preferences", "")
-    :elimination(loser) => ("the ballots of {@name(loser)} move on", "")
+    :elimination(losers) => ("the ballots of {@names(losers)} move on", "")
     :surplus(surplus) => ("the surplus of {@name(surplus.winner)} moves on", @surplus(surplus))
-    :settling(settling) => match settling.eliminated {
-      some(loser) => ("the ballots of {@name(loser)} move on", @settling(settling))
-      none => ("the winners' surpluses move on", @settling(settling))
+    :settling(settling) => if settling.eliminated.is_empty() {
+      ("the winners' surpluses move on", @settling(settling))
+    } else {
+      ("the ballots of {@names(settling.eliminated)} move on", @settling(settling))
     }
   }
 
