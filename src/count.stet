@@ -17,9 +17,10 @@ pub table Action      | status: Status? | description: Str {
   keep_seat           | :elected        | "is a sitting member, and keeps the seat"
   pass_surplus        | none            | "has the largest surplus, which moves on next"
   eliminate           | :eliminated     | "has the fewest votes, and is eliminated"
+  eliminate_together  | :eliminated     | "have no votes, and are eliminated together"
 }
 
-// The round is the one whose figures led to the decision.
+// The round is the one whose figures led to the decision. A group has one for each of its members.
 pub data Decision { round: Size, action: Action, choice: Choice }
 
 pub type Count {
@@ -27,6 +28,7 @@ pub type Count {
   pub readonly seats: Size,
   pub readonly seats_to_fill: Int,       // Fewer than the seats only if too few candidates stand.
   pub readonly sitting: Set<Candidate>,  // They keep their seats, and the others are newcomers.
+  pub readonly drop_zeros: Bool,         // Whether newcomers with no votes are eliminated together.
   pub readonly statuses: List<Status>,
   pub readonly rounds: List<Round> = [],
   pub readonly decisions: List<Decision> = [],
@@ -55,6 +57,7 @@ pub type Count {
         statuses_after(@first_statuses, @decisions[..at]),
         @seats,
         @sitting,
+        @drop_zeros,
         @breaker,
         @rounds[..decision.round + 1],
       )
@@ -81,6 +84,7 @@ pub fn Count.new(
   take statuses: List<Status>,
   breaker: TieBreaker,
   take sitting: Set<Candidate> = Set(),
+  drop_zeros: Bool = false,
 ) -> Count {
   require not statuses.has(:elected)
   require sitting.size <= seats, sitting.all(member => statuses.get(member) == :continuing)
@@ -92,6 +96,7 @@ pub fn Count.new(
     seats,
     seats_to_fill,
     sitting,
+    drop_zeros,
     first_statuses: proof_only(statuses),
     statuses,
     breaker,
@@ -200,7 +205,9 @@ spec fn Count.nobody_has_quota(self) -> Bool {
 
 // The next decision hangs on this tie, which only a lot can break.
 pub spec fn Count.is_stopped_by(self, needs_lot: NeedsLot) -> Bool {
-  decision_rules.is_stopped_by(needs_lot, @statuses, @seats, @sitting, @breaker, @rounds)
+  decision_rules.is_stopped_by(
+    needs_lot, @statuses, @seats, @sitting, @drop_zeros, @breaker, @rounds,
+  )
 }
 
 // Elects the highest first, and sitting members first among equals. In a recount, or through
@@ -297,7 +304,26 @@ pub fn Count.choose_largest_surplus(edit self, winners: [Candidate]) -> Candidat
   choice.candidate
 }
 
-pub fn Count.eliminate_lowest(edit self) -> Candidate {
+// Eliminates the group with no votes if there is one, or else the lowest newcomer. The count has to
+// fill every seat, so there's no group if too few newcomers would be left for the vacancies.
+pub fn Count.eliminate(edit self) -> List<Candidate> {
+  proved require @can_eliminate()
+
+  contenders = @newcomers(:continuing)
+  zeros = contenders.filter(candidate => @latest().tally.votes[candidate] == 0)
+  if @drop_zeros and zeros.size >= 2 and contenders.size - zeros.size >= @vacancies() {
+    @eliminate_together(zeros)
+    return zeros
+  }
+
+  [@eliminate_lowest()]
+}
+
+fn Count.eliminate_together(edit self, losers: [Candidate]) {
+  for loser in losers { @decide(:eliminate_together, Choice { candidate: loser }) }
+}
+
+fn Count.eliminate_lowest(edit self) -> Candidate {
   proved require @can_eliminate()
 
   claim if succeeds {
@@ -334,6 +360,7 @@ fn Count.decide(edit self, action: Action, choice: Choice) {
     @statuses,
     @seats,
     @sitting,
+    @drop_zeros,
     @breaker,
     @rounds,
   )

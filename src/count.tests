@@ -7,9 +7,11 @@ fn count_of(
   votes: List<Int>,
   lot: List<Candidate>? = none,
   sitting: List<Candidate> = [],
+  drop_zeros: Bool = false,
 ) -> Count {
   statuses = votes.map(_ => Status.continuing)
-  var count = Count.new(100, seats, statuses, TieBreaker { rule: :backward, lot }, Set.of(sitting))
+  breaker = TieBreaker { rule: :backward, lot }
+  var count = Count.new(100, seats, statuses, breaker, Set.of(sitting), drop_zeros)
   count.add_round(Round { tally: Tally { votes, lost: 100 - votes.sum() }, quota: 30 })
   count
 }
@@ -86,4 +88,36 @@ test "while a vacancy stays open, a sitting member with a quota is elected for i
     == [(:elect_with_quota, 2), (:elect_with_quota, 1), (:keep_seat, 0)]
   expect count_of(3, [10, 90], sitting: [0, 1]).outline()
     == [(:elect_with_quota, 1), (:keep_seat, 0)]
+}
+
+test "those with no votes are eliminated together, with no tie, but only if that was asked for" {
+  (votes, seats): (List<Int>, Size) = ([0, 29, 0, 1, 0], each(1, 2))
+  var count = count_of(seats, votes, lot: each(none, [4, 3, 2, 1, 0]), drop_zeros: true)
+  expect count.eliminate() == [0, 2, 4]
+  expect count.with_status(:continuing) == [1, 3]
+  expect count.decisions.all(decision => decision.choice.tie is none)
+
+  var plain = count_of(seats, votes)
+  expect plain.eliminate() fails NeedsLot { .. }
+}
+
+test "one candidate with no votes isn't a group" {
+  var count = count_of(1, [29, 0, 1], drop_zeros: true)
+  expect count.eliminate() == [1]
+  expect count.outline() == [(:eliminate, 1)]
+}
+
+test "there's no group if one of them is needed to fill a seat" {
+  var count = count_of(3, [0, each(29, 30), 0, 1, 0], lot: [0, 1, 3, 4, 2], drop_zeros: true)
+  expect count.eliminate() == [2]
+  expect count.decisions.last()?.choice.tie == Tie { tied: [0, 2, 4], comparisons: [] }
+}
+
+test "a sitting member with no votes isn't in a group, and doesn't make one" {
+  var count = count_of(2, [0, 29, 0, 1, 0], sitting: [2], drop_zeros: true)
+  expect count.eliminate() == [0, 4]
+
+  count = count_of(2, [0, 29, 0, 1], sitting: [2], drop_zeros: true)
+  expect count.eliminate() == [0]
+  expect count.outline() == [(:eliminate, 0)]
 }

@@ -85,12 +85,32 @@ pub spec fn nobody_has_quota(statuses: [Status], round: Round) -> Bool {
   }
 }
 
+pub spec fn without_votes(
+  statuses: [Status],
+  sitting: Set<Candidate>,
+  round: Round,
+) -> [Candidate] {
+  newcomers(statuses, :continuing, sitting).filter(each => votes_of(round.tally.votes, each) == 0)
+}
+
+// Several newcomers have no votes, and the vacancies can be filled without them.
+pub spec fn has_group(
+  statuses: [Status],
+  seats: Int,
+  sitting: Set<Candidate>,
+  round: Round,
+) -> Bool {
+  spare = newcomers(statuses, :continuing, sitting).size - vacancies_left(statuses, seats, sitting)
+  2 <= without_votes(statuses, sitting, round).size <= spare
+}
+
 // The statuses are those just before the decision, and the last of the rounds is its own.
 pub spec fn is_justified(
   decision: Decision,
   statuses: [Status],
   seats: Int,
   sitting: Set<Candidate>,
+  drop_zeros: Bool,
   breaker: TieBreaker,
   rounds: [Round],
 ) -> Bool {
@@ -124,7 +144,14 @@ pub spec fn is_justified(
     :eliminate => contenders.has(choice.candidate)
       and is_contested(statuses, seats, sitting)
       and nobody_has_quota(statuses, round)
+      and not (drop_zeros and has_group(statuses, seats, sitting, round))
       and is_explained(choice, breaker, contenders, :fewest, rounds)
+    :eliminate_together => drop_zeros
+      and contenders.has(choice.candidate)
+      and votes_of(round.tally.votes, choice.candidate) == 0
+      and is_contested(statuses, seats, sitting)
+      and nobody_has_quota(statuses, round)
+      and choice.tie is none
   }
 }
 
@@ -134,6 +161,7 @@ pub spec fn is_stopped_by(
   statuses: [Status],
   seats: Int,
   sitting: Set<Candidate>,
+  drop_zeros: Bool,
   breaker: TieBreaker,
   rounds: [Round],
 ) -> Bool {
@@ -149,7 +177,9 @@ pub spec fn is_stopped_by(
   } else if needs_lot.extreme == :most {
     needs_a_lot(needs_lot.tie, breaker, over_quota(statuses, round), :most, rounds)
   } else {
-    needs_a_lot(needs_lot.tie, breaker, newcomers(statuses, :continuing, sitting), :fewest, rounds)
+    contenders = newcomers(statuses, :continuing, sitting)
+    not (drop_zeros and has_group(statuses, seats, sitting, round))
+      and needs_a_lot(needs_lot.tie, breaker, contenders, :fewest, rounds)
   }
 
   is_contested(statuses, seats, sitting) and is_tie_among

@@ -179,7 +179,7 @@ spec fn Piles.moves_left(self, statuses: [Status]) -> Int {
   how_many(statuses, :continuing) + @kept.count(kept => kept == 0)
 }
 
-// Passes on the largest surplus, or if there's none, the ballots of the lowest candidate.
+// Passes on the largest surplus, or if there's none, the ballots of whoever is eliminated.
 fn Piles.make_next_move(
   edit self,
   edit count: Count,
@@ -208,7 +208,7 @@ fn Piles.make_next_move(
 
   over_quota = count.winners_over_quota()
   if over_quota.is_empty() {
-    losers: List<Candidate> = [count.eliminate_lowest()]
+    losers = count.eliminate()
     @move_on(losers, count.statuses)
     return :elimination(losers)
   }

@@ -60,13 +60,15 @@ pub spec fn has_passed_surplus(winner: Int, rounds: [Round]) -> Bool {
   rounds.any(round => round.transfer is :surplus(surplus) and surplus.winner == winner)
 }
 
-// Ballots move only from a winner, or from the one candidate who has just been eliminated. A
-// surplus is what its winner held above the quota, and nobody is eliminated while one is waiting.
+// Ballots move only from a winner, or from those who have just been eliminated, who are one
+// candidate or a group with no votes. A surplus is what its winner held above the quota, and nobody
+// is eliminated while one is waiting.
 pub spec fn is_due(transfer: Transfer, statuses: [Status], previous: Round) -> Bool {
   opaque
 
   match transfer {
-    :elimination(losers) => losers.size == 1
+    :elimination(losers) => losers.size >= 1
+      and (losers.size == 1 or every loser in losers { votes_of(previous.tally.votes, loser) == 0 })
       and eliminates_only(losers, previous.statuses, statuses)
       and every candidate, status in statuses {
         if status == :elected { votes_of(previous.tally.votes, candidate) <= previous.quota }

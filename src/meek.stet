@@ -52,7 +52,7 @@ pub fn run(edit count: Count, ballots: Ballots, precision: Precision) {
     // A new winner's surplus may still save the lowest candidate, so it has to move first.
     spec measure = how_many(count.statuses, :continuing) + seats_left_when_settled
     has_new_winner = count.seats_left() < seats_left_when_settled
-    losers: List<Candidate> = if has_new_winner { [] } else { [count.eliminate_lowest()] }
+    losers: List<Candidate> = if has_new_winner { [] } else { count.eliminate() }
     seats_left_when_settled = count.seats_left()
     prove how_many(count.statuses, :continuing) + seats_left_when_settled < measure
     spec before = keep

@@ -23,6 +23,7 @@ pub data Rules {
   breaker: TieBreaker,
   seed: Text? = none,               // What the lot was drawn from, if it wasn't drawn by hand.
   sitting: Set<Candidate> = Set(),  // In a recount, the members who keep their seats.
+  drop_zeros: Bool = false,         // Whether candidates with no votes are eliminated together.
 }
 
 // Returns the fewest places that are enough for this many valid ballots, if the rules have too few.
@@ -98,8 +99,15 @@ pub fn tabulate(election: Election, rules: Rules) -> Outcome {
   claim result.count.first_statuses == first_statuses(election)
 
   total = election.ballots.total * rules.precision.one_vote()
-  var count =
-    Count.new(total, election.seats, first_statuses(election), rules.breaker, rules.sitting)
+  var count = Count.new(
+    total,
+    election.seats,
+    first_statuses(election),
+    rules.breaker,
+    rules.sitting,
+    rules.drop_zeros,
+  )
+
   var needs_lot: NeedsLot? = none
   match rules.method {
     :gregory => gregory.run(edit count, election.ballots, rules.precision)
