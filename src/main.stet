@@ -22,6 +22,7 @@ data Options {
   method: Method,  // how a surplus is passed on
   places: Places?,  // decimal places (5 for gregory and 9 for meek by default)
   rounding: Rounding?,  // which way to round (down for gregory and up for meek by default)
+  drop_zeros: Bool,  // eliminate candidates with no votes together, unless a seat would stay empty
   ties: TieRule = :backward,  // which earlier rounds break a tie, if any, before the lot does
   lot: Text?,  // every candidate's number as drawn by hand, the most favored first, as in 3,1,2
   seed: Seed?,  // draw the lot from this text instead
@@ -97,8 +98,14 @@ fn chosen_rules(options: Options, election: Election) -> Rules {
   }
 
   breaker = TieBreaker { rule: options.ties, lot: chosen_lot(options, election) }
-  members = chosen_members(options, election)
-  Rules { method: options.method, precision, breaker, seed: options.seed, sitting: members }
+  Rules {
+    method: options.method,
+    precision,
+    breaker,
+    seed: options.seed,
+    sitting: chosen_members(options, election),
+    drop_zeros: options.drop_zeros,
+  }
 }
 
 fn run(options: Options) {
@@ -115,8 +122,21 @@ fn run(options: Options) {
   }
 }
 
+fn read_options() -> Options {
+  options = cli.read<Options>("tally", reject_repeats: true)
+
+  // `reject_repeats` lets a repeated flag through. Whatever follows `--` is the file's name.
+  args = Env.args()
+  end = args.find_where(arg => arg == "--") else args.size
+  if args[..end].count(arg => arg == "--drop-zeros") > 1 {
+    fail cli.invalid("tally", "--drop-zeros was given twice")
+  }
+
+  options
+}
+
 fn main() -> u8 {
-  options = cli.read<Options>("tally", reject_repeats: true) catch e { return cli.report(e) }
+  options = read_options() catch e { return cli.report(e) }
   run(options) catch failure {
     return io.report(failure.exit.code, "tally: {system.unquoted_line(failure.message)}")
   }

@@ -11,6 +11,14 @@ const recount_by_meek: Str = embed "../test/sheets/recount_by_meek.txt"
 const tie_for_vacancy: Str = embed "../test/sheets/tie_for_vacancy.txt"
 const recount_needs_lot: Str = embed "../test/sheets/recount_needs_lot.txt"
 const too_few_newcomers: Str = embed "../test/sheets/too_few_newcomers.txt"
+const zeros_together: Str = embed "../test/sheets/zeros_together.txt"
+const zeros_by_gregory: Str = embed "../test/sheets/zeros_by_gregory.txt"
+const zeros_by_meek: Str = embed "../test/sheets/zeros_by_meek.txt"
+const one_zero: Str = embed "../test/sheets/one_zero.txt"
+const rounded_to_zero: Str = embed "../test/sheets/rounded_to_zero.txt"
+const tie_after_zeros: Str = embed "../test/sheets/tie_after_zeros.txt"
+const zeros_with_lot: Str = embed "../test/sheets/zeros_with_lot.txt"
+const zeros_need_lot: Str = embed "../test/sheets/zeros_need_lot.txt"
 const level = "2 1\n1 1 0\n1 2 0\n0\n\"Ada\"\n\"Bo\"\n\"Club\"\n"
 
 fn with_tool(scene: fn()) {
@@ -142,6 +150,9 @@ test "a wrong command exits with 2, and prints no sheet" with scenarios {
         "--method gregory --lot 1 level.blt",
         "--method gregory --lot 1,2 --seed 7 level.blt",
         "--method gregory --seed= level.blt",
+        "--method gregory --drop-zeros=yes club.blt",
+        "--method gregory --drop-zeros=false club.blt",
+        "--method gregory --drop-zeros --drop-zeros club.blt",
       )
     )
 
@@ -288,5 +299,83 @@ test "sitting members who leave no vacancy are refused" with scenarios {
     members = each("2,3,4", "2,3,4,5")
     expect run_command("--method gregory --withdraw 1 --sitting {members} allotment.blt")
       == CommandResult { exit_code: 2, stderr }
+  })
+}
+
+const six_names = "\"Ada\"\n\"Bo\"\n\"Cy\"\n\"Dee\"\n\"Eli\"\n\"Fay\"\n"
+
+test "--drop-zeros finishes a count that would stop for a lot" with scenarios {
+  with_tool(() => {
+    input = "6 1\n9 1 0\n8 3 0\n4 5 2 3 0\n0\n{six_names}\"Chair\"\n"
+    expect run_command("--method gregory --drop-zeros -", input: input)
+      == CommandResult { stdout: zeros_together }
+
+    ran = run_command("--method gregory -", input: input)
+    expect ran.exit_code == 3 and ran.stdout == zeros_need_lot
+  })
+}
+
+test "a surplus moves first, and saves whoever it reaches from the group" with scenarios {
+  with_tool(() => {
+    input = "7 2\n10 1 2 0\n4 1 5 3 0\n7 2 0\n6 3 0\n3 4 6 3 0\n0\n{six_names}\"Gus\"\n\"Board\"\n"
+    expect run_command("--method gregory --drop-zeros -", input: input)
+      == CommandResult { stdout: zeros_by_gregory }
+    expect run_command("--method meek --places 4 --drop-zeros -", input: input)
+      == CommandResult { stdout: zeros_by_meek }
+  })
+}
+
+test "just one candidate with no votes is eliminated in the usual words" with scenarios {
+  with_tool(() => {
+    input = "4 1\n9 1 0\n8 3 0\n4 4 2 3 0\n0\n\"Ada\"\n\"Bo\"\n\"Cy\"\n\"Dee\"\n\"Chair\"\n"
+    expect run_command("--method meek --places 2 --drop-zeros -", input: input)
+      == CommandResult { stdout: one_zero }
+  })
+}
+
+test "ballots whose value was rounded to nothing are no votes" with scenarios {
+  with_tool(() => {
+    input = "6 2\n21 1 4 3 0\n19 2 0\n17 3 0\n0\n{six_names}\"Stewards\"\n"
+    expect run_command("--method gregory --places 1 --drop-zeros -", input: input)
+      == CommandResult { stdout: rounded_to_zero }
+  })
+}
+
+test "a group leaves out the withdrawn, and a tie with votes still needs a lot" with scenarios {
+  with_tool(() => {
+    input = "7 1\n-5\n5 1 0\n3 2 3 0\n3 3 2 0\n0\n{six_names}\"Gus\"\n\"Treasurer\"\n"
+    ran = run_command("--method gregory --withdraw 7 --drop-zeros -", input: input)
+    expect ran.exit_code == 3 and ran.stdout == tie_after_zeros
+  })
+}
+
+test "a lot plays no part in a group" with scenarios {
+  with_tool(() => {
+    input = "6 1\n8 1 0\n5 2 3 0\n4 3 2 0\n1 4 3 0\n0\n{six_names}\"Secretary\"\n"
+    expect run_command("--method gregory --lot 6,5,4,3,2,1 --drop-zeros -", input: input)
+      == CommandResult { stdout: zeros_with_lot }
+  })
+}
+
+test "where a group would leave a seat empty, the count is as without --drop-zeros" with scenarios {
+  with_tool(() => {
+    input = "6 3\n9 1 0\n8 2 0\n0\n{six_names}\"Board\"\n"
+    (lot, exit_code) = each(("", 3), (" --lot 6,5,4,3,2,1", 0))
+    rules = "--method {each("gregory", "meek")}{lot}"
+    ran = run_command("{rules} --drop-zeros -", input: input)
+    expect ran.exit_code == exit_code
+    expect ran.stdout.lines().filter(line => not line.starts_with("With no votes"))
+      == run_command("{rules} -", input: input).stdout.lines()
+  })
+}
+
+test "a sitting member with no votes keeps the seat when a group goes" with scenarios {
+  with_tool(() => {
+    input = "6 2\n3 1 0\n3 3 0\n3 5 0\n0\n{six_names}\"Board\"\n"
+    options = "--method {each("gregory", "meek")} --lot 1,2,3,4,5,6 --sitting 4 --drop-zeros"
+    ran = run_command("{options} -", input: input)
+    expect ran.exit_code == 0
+    expect ran.stdout.contains("\n  Bo and Fay have no votes, and are eliminated together.\n")
+    expect ran.stdout.contains("\n  Dee is a sitting member, and keeps the seat.\n")
   })
 }

@@ -19,9 +19,7 @@ pub fn write(election: Election, rules: Rules, outcome: Outcome) -> Text {
 
     blocks.push(sheet.round_heading(round))
     blocks.push(indented(sheet.round_table(round, statuses)))
-    if not decisions.is_empty() {
-      blocks.push(indented(decisions.map(decision => sheet.decision(decision)).join("")))
-    }
+    if not decisions.is_empty() { blocks.push(indented(sheet.decisions(decisions))) }
   }
 
   if outcome.needs_lot is some(needs_lot) {
@@ -72,9 +70,10 @@ fn Sheet.rules_table(self) -> Text {
     ["Seats", "{@election.seats}"],
     ["Decimal places", "{precision.places}"],
     ["Rounding", precision.rounding.description],
-    ["Ties", @rules.breaker.rule.description],
   ]
 
+  if @rules.drop_zeros { rows.push(["With no votes", "eliminated together"]) }
+  rows.push(["Ties", @rules.breaker.rule.description])
   if @rules.seed is some(seed) { rows.push(["Seed of the lot", "\"{seed}\""]) }
   if @rules.breaker.lot is some(lot) { rows.push(["Lot, most favored first", @names(lot)]) }
   if not @election.withdrawn.is_empty() {
@@ -165,6 +164,21 @@ fn Sheet.row(self, label: Str, before: Int, now: Int) -> List<Text> {
   sign = if now > before { "+" } else { "" }
   change = if now == before { "" } else { "{sign}{@amount(now - before)}" }
   [label, change, @amount(now)]
+}
+
+// Gives a line for each of a round's decisions, except that a group shares one.
+fn Sheet.decisions(self, decisions: [Decision]) -> Text {
+  var text = ""
+  for alike in decisions.chunks_by(decision => decision.action) {
+    action = alike[0].action
+    if action == :eliminate_together {
+      text += "{@names(alike.map(each => each.choice.candidate))} {action.description}.\n"
+    } else {
+      for decision in alike { text += @decision(decision) }
+    }
+  }
+
+  text
 }
 
 fn Sheet.decision(self, decision: Decision) -> Text {
