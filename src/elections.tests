@@ -1,16 +1,19 @@
 // Counts generated elections from the file's text to the printed sheet, and checks what's printed.
 import random
 import ./blt
-import ./model { Answer, Contest, Figures, candidates, names }
+import ./model { Answer, Contest, Figures, names }
 import ./precision { Places, Precision, Rounding }
 import ./sheet
 import ./tabulate { Method, Rules, tabulate }
 import ./ties { TieBreaker, TieRule }
 
+const candidates = 5  // Those whom a voter may rank.
+
 // Small numbers make ties, and totals that just reach the quota, common.
 type Candidate = Size where it < candidates
 type Voters = Int where 1 <= it <= 9
 type Seats = Int where 1 <= it <= 5
+type Unranked = Size where it <= 2
 
 type Rank = Size where it < 6
 
@@ -53,10 +56,12 @@ data Setup {
   lot_seed: u32 = 0,
   has_lot: Bool = false,
   members: List<Candidate> = [],
+  drop_zeros: Bool = false,
+  unranked: Unranked = 0,  // More candidates, since five leave little room for a group.
 }
 
 fn Setup.standing(self) -> List<Size> {
-  everyone: List<Size> = List.filled_by(candidates, each => each)
+  everyone: List<Size> = List.filled_by(candidates + @unranked, each => each)
   everyone.filter(each => each != @withdrawn)
 }
 
@@ -89,17 +94,24 @@ fn Setup.ballots(self, lines: [Line]) -> List<List<Int>> {
 }
 
 fn Setup.file(self, lines: [Line]) -> Text {
-  var file = "{candidates} {@seats}\n"
+  var file = "{candidates + @unranked} {@seats}\n"
   if @withdrawn is some(candidate) { file += "-{candidate + 1}\n" }
   for line in lines { file += line.written() }
-  file + "0\n{names.char_list().map(name => "\"{name}\"\n").join("")}\"Title\""
+  quoted = names[..candidates + @unranked].char_list().map(name => "\"{name}\"\n")
+  file + "0\n{quoted.join("")}\"Title\""
 }
 
 fn Setup.printed_sheet(self, lines: [Line]) -> Text {
   election = blt.parse(@file(lines))
   precision = Precision { places: @places, rounding: @rounding }
   breaker = TieBreaker { rule: @ties, lot: @lot() }
-  rules = Rules { method: @method, precision, breaker, sitting: Set.of(@sitting()) }
+  rules = Rules {
+    method: @method,
+    precision,
+    breaker,
+    sitting: Set.of(@sitting()),
+    drop_zeros: @drop_zeros,
+  }
 
   sheet.write(election, rules, tabulate(election, rules))
 }
@@ -125,7 +137,7 @@ fn read_back(text: Str) -> Answer {
     if block.starts_with("Elected") { answer.winners = lines[1..].map(candidate_named).sorted() }
     if block.starts_with("WARNING") { answer.warning = block }
     if block.starts_with("  Candidate") {
-      var votes = List.filled(candidates, 0)
+      var votes = List.filled(names.size, 0)
       for line in lines[1..lines.size - 3] { votes[candidate_named(line)] = last_figure(line) }
       exhausted = last_figure(lines[lines.size - 3])
       answer.rounds.push(Figures {
@@ -153,6 +165,7 @@ fn Setup.modeled(self, lines: [Line]) -> Answer {
     one_vote: 10.pow(@places),
     rounding: @rounding.name,
     ties: @ties.name,
+    drop_zeros: @drop_zeros,
   })
 }
 
@@ -220,6 +233,13 @@ fn is_election(line: Str) -> Bool {
   line.contains("is elected") or line.contains("keeps the seat")
 }
 
+// Returns those whom this line eliminates.
+fn losers_in(line: Str) -> List<Int> {
+  if line.contains("is eliminated") { return [candidate_named(line)] }
+  group = line.strip_suffix(" have no votes, and are eliminated together.") else return []
+  group.words().filter(word => word != "and").map(candidate_named)
+}
+
 test "each table's changes and statuses, and the result, follow from the rest of the sheet" (
   generated: Setup,
   lines: List<Line>,
@@ -233,6 +253,8 @@ test "each table's changes and statuses, and the result, follow from the rest of
   for at, text in tables {
     rows = text.lines()[1..]
     rows_before = tables[max(at - 1, 0)].lines()[1..]
+    losers =
+      reasons.filter(((round, _)) => round <= at + 1).flat_map(((_, line)) => losers_in(line))
     expect rows.size == setup.standing().size + 3
     for position, row in rows {
       change = last_figure(row) - last_figure(rows_before[position])
@@ -242,8 +264,7 @@ test "each table's changes and statuses, and the result, follow from the rest of
       is_elected = decided.any(((_, line)) => is_election(line))
       is_sitting = names.find(row[2]) is some(candidate) and sitting.has(candidate)
       expect row.ends_with("elected") == is_elected
-      expect row.ends_with("eliminated")
-        == decided.any(((_, line)) => line.contains("is eliminated"))
+      expect row.ends_with("eliminated") == losers.any(loser => names[loser] == row[2])
       expect row.ends_with("sitting") == (is_sitting and not is_elected)
     }
   }
@@ -413,9 +434,7 @@ fn check_every_recount(generated: Setup, lines: [Line]) -> Int {
     if sitting.size < setup.members.size { continue }  // The command would refuse these.
 
     printed = read_back(setup.printed_sheet(lines))
-    for (_, line) in printed.reasons {
-      if line.contains("is eliminated") { expect not sitting.has(candidate_named(line)) }
-    }
+    for (_, line) in printed.reasons { expect losers_in(line).all(loser => not sitting.has(loser)) }
 
     are_elected_anyway = sitting.all(member => plain_winners.has(member))
     if are_elected_anyway { expect printed.winners == plain_winners }
@@ -455,6 +474,82 @@ test "a recount keeps those promises in close elections, where ties and rounding
     }
 
     overruled += check_every_recount(setup, close_election(edit rng))
+  }
+
+  expect overruled > 0
+}
+
+// Returns an election in which some candidates are likely to be nobody's first preference.
+fn lopsided_election(edit rng: random.Rng) -> List<Line> {
+  favorites: List<Candidate> = List.filled_by(3 + rng.below(6), _ => rng.below(candidates))
+  List.filled_by(2 + rng.below(10), _ => {
+    var marks: List<Candidate> = List.filled_by(1 + rng.below(4), _ => rng.below(candidates))
+    marks[0] = favorites[rng.below(favorites.size)]
+    Line { voters: 1 + rng.below(9), marks }
+  })
+}
+
+fn setup_dropping_zeros(edit rng: random.Rng, method: Method) -> Setup {
+  Setup {
+    seats: 1 + rng.below(4),
+    method,
+    rounding: Rounding.all[rng.below(3)],
+    ties: TieRule.all[rng.below(3)],
+    lot_seed: u32(rng.below(1000)),
+    has_lot: rng.below(2) == 0,
+    members: List.filled_by(rng.below(3), _ => rng.below(candidates)),
+    drop_zeros: true,
+    unranked: rng.below(3),
+  }
+}
+
+// The test checks that groups came up, and so did zeros who were needed for the seats.
+test "groups with no votes are eliminated and explained as the model does" {
+  method = each(Method.all)
+  var rng = random.new(4), sheets = List<Text>()
+  for _ in 0..1000 {
+    lines = lopsided_election(edit rng)
+    setup = setup_dropping_zeros(edit rng, method)
+    printed = setup.printed_sheet(lines)
+    answer = read_back(printed)
+    expect answer == setup.modeled(lines)
+    for (round, line) in answer.reasons {
+      losers = losers_in(line)
+      expect losers.size <= 1 or losers.all(loser => answer.rounds[round - 1].votes[loser] == 0)
+    }
+
+    sheets.push(printed)
+  }
+
+  expect sheets.any(text => text.contains("have no votes") and text.contains("surplus"))
+  expect sheets.any(text => text.contains("are tied on 0.0 votes"))
+  expect sheets.any(text => text.contains("have no votes") and text.contains(" 0.0  sitting"))
+}
+
+// Eliminating someone who has no votes changes nobody's figures, so the others would follow them.
+test "--drop-zeros changes no winner, whichever lot the count would have needed" {
+  method = each(Method.all)
+  var rng = random.new(5)
+  for _ in 0..1000 {
+    lines = lopsided_election(edit rng)
+    setup = setup_dropping_zeros(edit rng, method)
+    one_by_one = Setup { ..setup, drop_zeros: false }
+    winners = read_back(setup.printed_sheet(lines)).winners
+    if winners.is_empty() {
+      expect one_by_one.printed_sheet(lines).contains("NO RESULT")
+    } else {
+      expect winners
+        == read_back(Setup { ..one_by_one, has_lot: true }.printed_sheet(lines)).winners
+    }
+  }
+}
+
+test "a recount keeps its promises when groups are eliminated" {
+  method = each(Method.all)
+  var rng = random.new(6), overruled = 0
+  for _ in 0..200 {
+    lines = lopsided_election(edit rng)
+    overruled += check_every_recount(setup_dropping_zeros(edit rng, method), lines)
   }
 
   expect overruled > 0

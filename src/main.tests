@@ -341,6 +341,20 @@ test "ballots whose value was rounded to nothing are no votes" with scenarios {
   })
 }
 
+test "a group's worthless ballots pass over the rest of the group" with scenarios {
+  with_tool(() => {
+    input = "7 3\n21 1 5 6 3 0\n17 2 0\n18 3 0\n5 4 3 0\n16 7 0\n0\n{six_names}\"Gus\"\n\"Board\"\n"
+    printed = run_command("--method gregory --places 1 --drop-zeros -", input: input).stdout
+    expect printed.contains("\nRound 3: the ballots of Eli and Fay move on\n")
+    expect printed.contains("""
+      Round 5: the surplus of Cy moves on
+        Surplus: 3.0 of 23.0 votes
+        Value of 23 ballots: 1.0 each, now 0.1
+        Value of 21 ballots: 0.0 each, now 0.0
+      """)
+  })
+}
+
 test "a group leaves out the withdrawn, and a tie with votes still needs a lot" with scenarios {
   with_tool(() => {
     input = "7 1\n-5\n5 1 0\n3 2 3 0\n3 3 2 0\n0\n{six_names}\"Gus\"\n\"Treasurer\"\n"

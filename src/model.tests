@@ -10,10 +10,10 @@ pub data Contest {
   one_vote: Int,
   rounding: Text,
   ties: Text,
+  drop_zeros: Bool,
 }
 
-pub const candidates = 5
-pub const names = "ABCDE"
+pub const names = "ABCDEFG"
 
 pub data Figures { quota: Int, votes: List<Int>, exhausted: Int, lost: Int }
 
@@ -81,7 +81,7 @@ pub fn count(contest: Contest) -> Answer {
     hopeful: contest.standing,
     holders: contest.ballots.map(ballot => ballot.first_where(each => contest.standing.has(each))),
     values: List.filled(contest.ballots.size, contest.one_vote),
-    keep: List.filled_by(candidates, each => if contest.standing.has(each) {
+    keep: List.filled_by(names.size, each => if contest.standing.has(each) {
       contest.one_vote
     } else {
       0
@@ -115,8 +115,7 @@ fn Model.fill_seats(edit self) {
     if not @contest.is_meek {
       @move_a_pile()
     } else if @winners.size == winners_before {
-      loser = @eliminate()
-      @keep[loser] = 0
+      for loser in @eliminate() { @keep[loser] = 0 }
     } else {
       @begin_round("the winners' surpluses move on")
     }
@@ -254,18 +253,27 @@ fn Model.elect_in_recount(edit self) {
   }
 }
 
-fn Model.eliminate(edit self) -> Int {
+fn Model.eliminate(edit self) -> List<Int> {
+  zeros = @newcomers().filter(each => @now().votes[each] == 0).sorted()
+  others = @hopeful.filter(each => not zeros.has(each))
+  if @contest.drop_zeros and zeros.size > 1 and @winners.size + others.size >= @contest.seats {
+    @say("{listed(zeros.map(name))} have no votes, and are eliminated together.")
+    @begin_round("the ballots of {listed(zeros.map(name))} move on")
+    @hopeful = others
+    return zeros
+  }
+
   loser = @pick(@newcomers(), "fewest")
   among = if @contest.sitting.is_empty() { "" } else { " of the newcomers" }
   @say("{name(loser)} has the fewest votes{among}, and is eliminated.")
   @begin_round("the ballots of {name(loser)} move on")
   @hopeful.retain(each => each != loser)
-  loser
+  [loser]
 }
 
 fn Model.add_up_piles(self) -> Figures {
   quota = (@contest.ballots.size / (@contest.seats + 1) + 1) * @contest.one_vote
-  var votes = List.filled(candidates, 0), exhausted = 0
+  var votes = List.filled(names.size, 0), exhausted = 0
   for winner in @passed_on { votes[winner] = quota }
   for at, value in @values {
     if @holders[at] is some(holder) { votes[holder] += value } else { exhausted += value }
@@ -278,13 +286,16 @@ fn Model.add_up_piles(self) -> Figures {
 fn Model.move_a_pile(edit self) {
   now = @now()
   over_quota = @winners.filter(winner => now.votes[winner] > now.quota)
-  from = if over_quota.is_empty() { @eliminate() } else { @pick(over_quota, "most") }
-  if not over_quota.is_empty() {
-    @share_surplus(from, now.votes[from] - now.quota, now.votes[from])
+  from: List<Int> = if over_quota.is_empty() {
+    @eliminate()
+  } else {
+    winner = @pick(over_quota, "most")
+    @share_surplus(winner, now.votes[winner] - now.quota, now.votes[winner])
+    [winner]
   }
 
   for at, ballot in @contest.ballots {
-    if @holders[at] == from {
+    if @holders[at] is some(holder) and from.has(holder) {
       @holders[at] = ballot.first_where(each => @hopeful.has(each))
     }
   }
@@ -323,7 +334,7 @@ fn Model.report_fractions(edit self, adjustments: Int) {
 fn Model.settle(edit self) -> Figures {
   var adjustments = 0
   loop {
-    var votes = List.filled(candidates, 0), exhausted = 0
+    var votes = List.filled(names.size, 0), exhausted = 0
     for ballot in @contest.ballots {
       var left = @contest.one_vote
       for candidate in ballot {

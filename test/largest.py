@@ -17,9 +17,9 @@ for _ in range(LINES):
     lines.append(" ".join(map(str, [BALLOTS // LINES, *ranks, 0])))
 
 
-def count(lines, method, rounding, places="9", more=()):
-    names = [f'"Candidate{number}"' for number in numbers]
-    text = "\n".join([f"{CANDIDATES} {SEATS}", *lines, "0", *names, '"Largest"'])
+def count(lines, method, rounding, places="9", more=(), candidates=CANDIDATES):
+    names = [f'"Candidate{number}"' for number in range(1, candidates + 1)]
+    text = "\n".join([f"{candidates} {SEATS}", *lines, "0", *names, '"Largest"'])
     options = ["--method", method, "--places", places, "--rounding", rounding, "--seed", "1"]
     command = [os.environ["PROGRAM"], *options, *more, "-"]
     return subprocess.run(command, input=text, stdout=subprocess.PIPE, text=True, check=True).stdout
@@ -60,3 +60,11 @@ for method in ["gregory", "meek"]:
     only_for_favorite = sum(set(line.split()[1:-1]) == {"1"} for line in lines)
     assert check_sums(sheet) == BALLOTS - only_for_favorite * (BALLOTS // LINES)
     assert winners(sheet) == {2, 3, 4, 5, 6, 7, 8, 29, 30}
+
+# A thousand more candidates stand, whom nobody ranks. They take one round, and change no winner.
+for method in ["gregory", "meek"]:
+    sheet = count(lines, method, "up", more=["--drop-zeros"], candidates=CANDIDATES + 1000)
+    without_them = count(lines, method, "up")
+    assert check_sums(sheet) == BALLOTS
+    assert sheet.count("\nRound ") == without_them.count("\nRound ") + 1
+    assert winners(sheet) == winners(without_them)
