@@ -1,8 +1,8 @@
 // The record of a count, and the decisions that are the same under every method: who's elected,
 // who's eliminated and when it's over. A method only moves the votes, and adds a round each time.
 import ./decision_rules {
-  are_in_the_count, is_contested, is_justified, listed, newcomers, only_elects, over_quota,
-  statuses_after, vacancies_left,
+  are_in_the_count, are_put_out, has_group, is_contested, is_justified, listed, newcomers,
+  only_elects, over_quota, statuses_after, vacancies_left, without_votes,
 }
 import ./marks { Candidate }
 import ./round { Round, Transfer, votes_of }
@@ -71,6 +71,15 @@ pub type Count {
     if status == :elected and not @sitting.has(candidate) {
       (any round in @rounds { votes_of(round.tally.votes, candidate) >= round.quota })
         or how_many(@statuses, :elected) + how_many(@statuses, :continuing) == @seats_to_fill
+    }
+  }
+  // Nobody who holds any part of a vote goes out in a group, and nobody does unless it was asked
+  // for.
+  claim every decision in @decisions {
+    if decision.action == :eliminate_together {
+      @drop_zeros
+        and @rounds.get(decision.round) is some(round)
+        and votes_of(round.tally.votes, decision.choice.candidate) == 0
     }
   }
 
@@ -191,12 +200,23 @@ pub spec fn Count.has_just_decided(self, action: Action, candidate: Candidate) -
 }
 
 spec fn Count.has_just_eliminated(self, losers: [Candidate]) -> Bool {
-  losers is [loser] and @has_just_decided(:eliminate, loser)
+  if losers is [loser] { return @has_just_decided(:eliminate, loser) }
+  start = @decisions.size - losers.size
+  losers.size >= 2 and start >= 0 and every at, loser in losers {
+    decision = @decisions[start + at]
+    decision.round == @rounds.size - 1
+      and decision.action == :eliminate_together
+      and decision.choice.candidate == loser
+  }
 }
 
 // There are more newcomers than vacancies, and no continuing candidate has reached the quota.
 pub spec fn Count.can_eliminate(self) -> Bool {
   is_contested(@statuses, @seats, @sitting) and @nobody_has_quota()
+}
+
+spec fn Count.must_drop_group(self) -> Bool {
+  @drop_zeros and @rounds.last() is some(round) and has_group(@statuses, @seats, @sitting, round)
 }
 
 spec fn Count.nobody_has_quota(self) -> Bool {
@@ -309,8 +329,26 @@ pub fn Count.choose_largest_surplus(edit self, winners: [Candidate]) -> Candidat
 pub fn Count.eliminate(edit self) -> List<Candidate> {
   proved require @can_eliminate()
 
+  claim terminates
+  claim if (old self).must_drop_group() {
+    succeeds and result == without_votes(old @statuses, @sitting, @rounds[@rounds.size - 1])
+  } else if succeeds {
+    result.size == 1
+  }
+
+  claim if succeeds { are_put_out(result, old @statuses, @statuses) }
+  claim if succeeds { @has_just_eliminated(result) }
+  claim if succeeds {
+    how_many(@statuses, :continuing) == how_many(old @statuses, :continuing) - result.size
+  }
+
+  claim how_many(@statuses, :elected) == how_many(old @statuses, :elected)
+  claim if @breaker.lot is not none { succeeds }
+  claim if fails NeedsLot(needs_lot) { @statuses == old @statuses and @is_stopped_by(needs_lot) }
+
   contenders = @newcomers(:continuing)
-  zeros = contenders.filter(candidate => @latest().tally.votes[candidate] == 0)
+  votes = @latest().tally.votes
+  zeros = contenders.filter(candidate => votes[candidate] == 0)
   if @drop_zeros and zeros.size >= 2 and contenders.size - zeros.size >= @vacancies() {
     @eliminate_together(zeros)
     return zeros
@@ -320,11 +358,38 @@ pub fn Count.eliminate(edit self) -> List<Candidate> {
 }
 
 fn Count.eliminate_together(edit self, losers: [Candidate]) {
-  for loser in losers { @decide(:eliminate_together, Choice { candidate: loser }) }
+  proved require @can_eliminate(), @must_drop_group()
+  proved require losers == without_votes(@statuses, @sitting, @rounds[@rounds.size - 1])
+
+  claim are_put_out(losers, old @statuses, @statuses)
+  claim @has_just_eliminated(losers)
+  claim how_many(@statuses, :continuing) == how_many(old @statuses, :continuing) - losers.size
+  claim how_many(@statuses, :elected) == how_many(old @statuses, :elected)
+
+  proof decision_rules.group_is_in_order(@statuses, @sitting, @rounds[@rounds.size - 1])
+  for at, loser in losers {
+    invariant are_put_out(losers[..at], old @statuses, @statuses)
+    invariant how_many(@statuses, :continuing) == how_many(old @statuses, :continuing) - at
+    invariant how_many(@statuses, :elected) == how_many(old @statuses, :elected)
+
+    // The vacancies stay contested until the last of the group has gone.
+    invariant vacancies_left(@statuses, @seats, @sitting)
+      == vacancies_left(old @statuses, @seats, @sitting)
+    invariant @decisions.size == (old @decisions).size + at and every done in 0..at {
+      @decisions[(old @decisions).size + done] == Decision {
+        round: @rounds.size - 1,
+        action: :eliminate_together,
+        choice: Choice { candidate: losers[done] },
+      }
+    }
+
+    proof decision_rules.newcomer_is_listed(@statuses, loser, @sitting)
+    @decide(:eliminate_together, Choice { candidate: loser })
+  }
 }
 
 fn Count.eliminate_lowest(edit self) -> Candidate {
-  proved require @can_eliminate()
+  proved require @can_eliminate(), not @must_drop_group()
 
   claim if succeeds {
     votes = @latest().tally.votes
@@ -347,8 +412,9 @@ fn Count.eliminate_lowest(edit self) -> Candidate {
 
   choice = @breaker.choose(@newcomers(:continuing), :fewest, @rounds)
 
-  // Without this step, the claims take a long search.
+  // Without these steps, the claims take a long search.
   prove choice.candidate < @statuses.size and @statuses[choice.candidate] == :continuing
+  prove choice.candidate < @latest().tally.votes.size
   @decide(:eliminate, choice)
   choice.candidate
 }
@@ -381,6 +447,10 @@ fn Count.decide(edit self, action: Action, choice: Choice) {
         == newcomers(old @statuses, :continuing, @sitting).size - filled
       and vacancies_left(@statuses, @seats, @sitting)
         == vacancies_left(old @statuses, @seats, @sitting) - filled
+  }
+
+  claim if action.status == :eliminated {
+    vacancies_left(@statuses, @seats, @sitting) == vacancies_left(old @statuses, @seats, @sitting)
   }
 
   if action.status is some(status) {

@@ -28,12 +28,25 @@ pub spec fn only_elects(before: [Status], after: [Status]) -> Bool {
   }
 }
 
+spec fn is_among(number: Int, candidates: [Candidate]) -> Bool {
+  Candidate.of(number) is some(candidate) and candidates.has(candidate)
+}
+
+// The losers were continuing and are now out, and nothing else has changed.
+pub spec fn are_put_out(losers: [Candidate], before: [Status], after: [Status]) -> Bool {
+  after.size == before.size
+    and (every loser in losers { loser < before.size and before[loser] == :continuing })
+    and every candidate, status in before {
+      after[candidate] == if is_among(candidate, losers) { :eliminated } else { status }
+    }
+}
+
 // The losers were continuing and are now out. Anyone else whose status changed was elected.
 pub spec fn eliminates_only(losers: [Candidate], before: [Status], after: [Status]) -> Bool {
   after.size == before.size
     and (every loser in losers { loser < before.size })
     and every candidate, status in before {
-      if losers.has(candidate) {
+      if is_among(candidate, losers) {
         status == :continuing and after[candidate] == :eliminated
       } else {
         after[candidate] == status or (status == :continuing and after[candidate] == :elected)

@@ -95,6 +95,7 @@ pub fn tabulate(election: Election, rules: Rules) -> Outcome {
   claim result.count.breaker == rules.breaker
   claim result.count.seats == election.seats
   claim result.count.sitting == rules.sitting
+  claim result.count.drop_zeros == rules.drop_zeros
   claim result.count.seats_to_fill == min(election.seats, standing(election))
   claim result.count.first_statuses == first_statuses(election)
 

@@ -70,3 +70,25 @@ pub proof fn leaders_are_newcomers(statuses: [Status], votes: [Int], sitting: Se
     candidate => sitting.has(candidate),
   )
 }
+
+pub proof fn newcomer_is_listed(statuses: [Status], candidate: Candidate, sitting: Set<Candidate>) {
+  require statuses.get(candidate) == :continuing, not sitting.has(candidate)
+
+  claim newcomers(statuses, :continuing, sitting).has(candidate)
+
+  if candidate < statuses.size - 1 {
+    newcomer_is_listed(statuses[..statuses.size - 1], candidate, sitting)
+  }
+}
+
+pub proof fn group_is_in_order(statuses: [Status], sitting: Set<Candidate>, round: Round) {
+  spec group = without_votes(statuses, sitting, round)
+
+  claim every at in 0..group.size {
+    every earlier in 0..at { group[earlier] < group[at] }
+  }
+
+  if statuses.size > 0 {
+    group_is_in_order(statuses[..statuses.size - 1], sitting, round)
+  }
+}
