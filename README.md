@@ -16,6 +16,7 @@ The first two counts print [club.gregory.txt](examples/club.gregory.txt) and
 | `--method` | `gregory` or `meek` | required |
 | `--places` | 1 to 9 decimal places | 5 for Gregory, 9 for Meek |
 | `--rounding` | `down`, `up` or `nearest` (halves go up) | down for Gregory, up for Meek |
+| `--drop-zeros` | takes none, and eliminates [candidates with no votes](#candidates-with-no-votes) together | one at a time |
 | `--ties` | `backward`, `forward` or `lot` | `backward` |
 | `--lot` or `--seed` | the lot, as [Ties](#ties) explains | none |
 | `--withdraw` | candidates' numbers, as in `1,5`, to count as if the file had also withdrawn them | none |
@@ -92,6 +93,22 @@ gives the fewest places that would be enough:
     WARNING: rounding may have changed the result. A Meek count of 1000 valid ballots needs --places 3 or more.
 
 Gregory never warns. A very close count can turn on rounding even without a warning.
+
+### Candidates with no votes
+
+With `--drop-zeros`, whenever the count comes to an elimination and two or more continuing candidates
+have no votes, they all go at once, and one round follows for the group:
+
+    Bo, Dee and Fay have no votes, and are eliminated together.
+
+That isn't a tie, so it needs no lot. "No votes" means exactly zero in that round's table, even for
+someone who holds ballots whose value was rounded to nothing. Surpluses still move first. The sheet's
+opening table says that the option was given. There are two exceptions:
+
+- If the group's going would leave too few candidates for the seats, they go one at a time, as without
+  the option. Some of them will be elected, so that is a tie, and may need a lot.
+- In a recount, the group is only the newcomers with no votes, if there are two or more. A sitting
+  member is never in it.
 
 ### Ties
 
@@ -192,6 +209,9 @@ record is printed. The rules that they compare the code with are in `src/*_rules
 - An eliminated candidate had the fewest votes, leaving aside any sitting members, and no continuing
   candidate had a quota. Under Gregory, no surplus was waiting to move, and the one that moves is the
   largest. Under Meek, the count had settled, though rounding may have left a winner some surplus.
+- Candidates are eliminated together only with `--drop-zeros`, and each of them had exactly no votes.
+  With it, an elimination takes all the newcomers who have no votes, with no tie, whenever there are
+  two or more and the seats can be filled without them. Otherwise it takes one candidate.
 - A sitting member is never eliminated, and every finished recount elects them all, with no more
   newcomers than vacancies. All that's proved about the votes holds for a recount too.
 - A choice has a recorded reason exactly if there was a tie to break. The reason names all who were
@@ -221,4 +241,6 @@ published count.
 Three things about a recount are only tested too. `--withdraw` gives what an edited file would. Those
 who are elected without a quota are declared in the right order. And if the same count without
 `--sitting` elects all the sitting members anyway, the recount has the same winners, which is tried
-on generated elections with every choice of sitting members.
+on generated elections with every choice of sitting members from the five candidates who can be ranked.
+
+It's also only tested that `--drop-zeros` elects the same winners as a count by lot without it.
