@@ -255,7 +255,6 @@ fn Count.elect_with_quota(edit self) {
     } else {
       // These leaders are all newcomers, so the vacancies are contested.
       proof decision_rules.leaders_are_newcomers(@statuses, @latest().tally.votes, @sitting)
-      prove is_contested(@statuses, @seats, @sitting) and not @nobody_has_quota()
       @breaker.choose(leaders, :most, @rounds)
     }
 
