@@ -165,16 +165,21 @@ valid ballot.
 
 ## What's proved, and what's tested
 
-The proofs are about the count's record: its rounds, its decisions and their reasons. Apart from one
-about names, they start once the file's lines and the options have been read. They stop before the
-record is printed. The rules that they compare the code with are in `src/*_rules.stet`, and
-`tabulate` gathers the claims.
+The proofs are about the count itself: its rounds, its decisions and their reasons. Apart from one
+rule about names, reading the file's text and the options is only tested. So is printing the sheet,
+including its list of winners.
+
+They show that a count follows [the rules](#the-rules) with the chosen rounding. They don't show that
+it elects those whom an unrounded count would, even when there's no warning. Below, votes are the
+rounded figures, and a tie means that those are exactly equal.
+
+The rules that the code is compared with are in `src/*_rules.stet`, and `tabulate` gathers the claims.
 
 **The names**
 
-- The title and every name of an accepted file have a character that's neither invisible nor white
-  space, and have passed the check for two items. Both are checked as each is read. That the check
-  finds two items, that names are told apart, and that good names are accepted are only tested.
+- The title and every name have a character that's neither invisible nor white space. That's checked
+  as each is read. Refusing two items on a line or a repeated name, and reading a good name as it was
+  written, are only tested.
 
 **The papers**
 
@@ -191,21 +196,21 @@ record is printed. The rules that they compare the code with are in `src/*_rules
   moved. A ballot isn't exhausted while it ranks a continuing candidate, and never passes over one.
   It counts in full for a continuing candidate if everyone above them on it is out.
 - Under Gregory, every round's figures are what following each ballot by [the rules](#the-rules)
-  gives. Under Meek, they're what the round's fractions make of each ballot. Those fractions come
-  from the last round's by just the rule's adjustments, and another adjustment would change none.
+  gives. Under Meek, they come from each winner keeping their fraction of each ballot. A winner's
+  fraction changes only as the rules say, and a round ends only when no fraction would change again.
 - Each share is rounded in the chosen direction. A Gregory surplus loses or gains less than one step
   of the last place for each ballot that moves, and never gains when rounding down. Eliminations and
   Meek rounds lose nothing.
-- The rule for the warning picks out exactly the Meek counts with too few places, and gives the
-  fewest that are enough. Giving it the number of valid ballots, and printing its answer, are only
-  tested.
+- The rule for the warning picks out exactly the Meek counts in which 10 to the power of the places
+  is less than the valid ballots, and gives the fewest places that avoid the warning. Giving it the
+  right number of ballots, and printing its answer, are only tested.
 
 **The decisions**
 
 - Every round's quota is the one that the rules give.
-- A winner had reached the quota in the round that elected them, and no continuing candidate had
-  more votes, or else there was a seat for everyone who was left, or else they're a sitting member
-  and no vacancy or no continuing newcomer was left.
+- There are only three ways to win. A candidate has the quota, and no continuing candidate has more
+  votes. Or there's a seat for everyone who's left. Or a sitting member keeps their seat, once the
+  vacancies are filled or no continuing newcomer is left.
 - An eliminated candidate had the fewest votes, leaving aside any sitting members, and no continuing
   candidate had a quota. Under Gregory, no surplus was waiting to move, and the one that moves is the
   largest. Under Meek, the count had settled, though rounding may have left a winner some surplus.
@@ -221,26 +226,26 @@ record is printed. The rules that they compare the code with are in `src/*_rules
   without one stops only at a tie that the rule can't break.
 - A finished count elects as many candidates as there are seats, or everyone who stands if that's
   fewer.
-- Every count comes to an end. No time is promised. A million ballots for 40 candidates take about 3
-  seconds by Meek, but 100,000 can take 5 minutes if a slate of winners who pass votes to each other
-  has almost none to spare.
+- No count runs forever. But no time is promised, and Meek can take minutes. A million ballots that
+  ranked all of 40 candidates took 7 seconds for 9 seats, and nearly 2 minutes for 30. Just 100,000
+  took 6 minutes, where a slate of winners passed votes to each other and had almost none to spare.
 
-**Checked at run time.** Indexes, overflow and the functions' `require` lines are checked where they
-aren't proved, and a failed check ends the program without a sheet. It isn't proved that none fails,
-so that's one of the ways in which a count could end.
+**Checked at run time.** It isn't proved that every good file gets a sheet. The program checks some
+of its own steps as it runs, such as that no sum overflows, and a failed check ends it without one.
 
 **Only tested.** That's reading the file and the options, refusing a damaged file, which mismarks a
 paper has, the order that `--lot` or `--seed` gives, and the printed text, including its ballot
 values. Generated elections have mismarks, and any lot or none. Their printed figures, reasons,
 counts of mismarks, winners and warnings are compared with a separate ballot-by-ballot model. They're
-also checked for adding up, for being the same after a shuffle, and for giving a group of voters the
-seats that its quotas earn, if there are no sitting members. A script counts and recounts a billion
-ballots. The model and the claims both follow this page, and neither has been compared with a
-published count.
+also checked for adding up, and for being the same after a shuffle. That a group of voters wins the
+seats that its quotas earn is tested only with 5 or more places, a vote to spare and no sitting
+members. With few places it can fail. A script counts and recounts a billion ballots. The model and
+the claims both follow this page, and neither has been compared with a published count.
 
 Three things about a recount are only tested too. `--withdraw` gives what an edited file would. Those
 who are elected without a quota are declared in the right order. And if the same count without
 `--sitting` elects all the sitting members anyway, the recount has the same winners, which is tried
 on generated elections with every choice of sitting members from the five candidates who can be ranked.
 
-It's also only tested that `--drop-zeros` elects the same winners as a count by lot without it.
+It's also only tested that `--drop-zeros` changes no winner: the same count without it, given a lot
+if it needs one, elects the same candidates.
