@@ -2,11 +2,7 @@
 
 ## Open questions about the spec
 
-- What should `--drop-zeros` do if the group's going would leave a seat empty? With 3 seats, 5
-  candidates and votes for only 2, the ticket would eliminate the other 3, against rule 4. So there
-  they go one at a time, as without the option, and their tie may need a lot.
-- Should a sitting member with no votes be in the group? The ticket says "all", but rule 12 keeps
-  them in the count. So the group is the newcomers with no votes, if there are two or more.
+None.
 
 ## Rules that must always hold
 
@@ -61,6 +57,10 @@
   repeats of a withdrawn candidate aren't reported as mismarks.
 - Without `--drop-zeros`, candidates with no votes are eliminated one at a time too, so two of them
   need a lot.
+- With `--drop-zeros`, they still go one at a time if the group's going would leave a seat empty, and
+  their tie may need a lot.
+- A sitting member with no votes is never in the group, which is the newcomers with no votes, if
+  there are two or more.
 - Under Gregory, a group's ballots that are worth nothing move on like any others, so a later surplus
   can list them.
 - A lot may list a candidate who has withdrawn, who's then left out of it.
