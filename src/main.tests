@@ -19,6 +19,8 @@ const rounded_to_zero: Str = embed "../test/sheets/rounded_to_zero.txt"
 const tie_after_zeros: Str = embed "../test/sheets/tie_after_zeros.txt"
 const zeros_with_lot: Str = embed "../test/sheets/zeros_with_lot.txt"
 const zeros_need_lot: Str = embed "../test/sheets/zeros_need_lot.txt"
+const lost_to_rounding: Str = embed "../test/sheets/lost_to_rounding.txt"
+const enough_places: Str = embed "../test/sheets/enough_places.txt"
 const level = "2 1\n1 1 0\n1 2 0\n0\n\"Ada\"\n\"Bo\"\n\"Club\"\n"
 
 fn with_tool(scene: fn()) {
@@ -58,7 +60,7 @@ test "the officials choose the places, the rounding and the rule for ties" with 
 }
 
 // With one place, Bo is eliminated while Ada holds the surplus that would elect Bo.
-test "a Meek count whose few places elect the wrong person ends with a warning" with scenarios {
+test "a count whose few places elect the wrong person ends with a warning" with scenarios {
   with_tool(() => {
     input = "3 2\n369 1 2 0\n305 2 0\n326 3 0\n5 0\n0\n\"Ada\"\n\"Bo\"\n\"Cy\"\n\"Board\"\n"
     ran = run_command("--method meek --places 1 -", input: input)
@@ -70,8 +72,35 @@ test "a Meek count whose few places elect the wrong person ends with a warning" 
 
     expect run_command("--method meek --places 3 -", input: input).stdout
       .ends_with("\nElected\n  Ada  in round 1\n  Bo   in round 2\n")
-    expect run_command("--method gregory --places 1 -", input: input).stdout
-      .ends_with("\nElected\n  Ada  in round 1\n  Cy   in round 3\n")
+    expect run_command("--method gregory --places 1 -", input: input).stdout.ends_with(
+      "\nElected\n  Ada  in round 1\n  Cy   in round 3\n\nWARNING: rounding may have changed the "
+        + "result. A Gregory count of 1000 valid ballots needs --places 3 or more.\n"
+    )
+  })
+}
+
+// Cy should beat Dee by 12 votes, but more than that are lost to rounding at 5 places.
+test "a Gregory count warns when even its default places are too few" with scenarios {
+  with_tool(() => {
+    input = "4 3\n750007 1 2 3 0\n249993 4 0\n0\n"
+      + "\"Ada\"\n\"Bo\"\n\"Cy\"\n\"Dee\"\n\"City council\"\n"
+    expect run_command("--method gregory -", input: input)
+      == CommandResult { stdout: lost_to_rounding }
+    expect run_command("--method gregory --places 6 -", input: input)
+      == CommandResult { stdout: enough_places }
+  })
+}
+
+test "Gregory's warning follows NO RESULT in a recount, and counts only the valid ballots"
+    with scenarios {
+  with_tool(() => {
+    input = "4 2\n41 1 0\n30 2 0\n30 3 0\n900 4 0\n0\n\"Ada\"\n\"Bo\"\n\"Cy\"\n\"Dee\"\n\"Board\"\n"
+    ran = run_command("--method gregory --places 2 --withdraw 4 --sitting 1 -", input: input)
+    expect ran.exit_code == 3
+    expect ran.stdout.ends_with(
+      "\nNO RESULT: only a lot can separate Bo and Cy.\n\nWARNING: rounding may have changed the "
+        + "result. A Gregory count of 101 valid ballots needs --places 3 or more.\n"
+    )
   })
 }
 

@@ -80,3 +80,5 @@ Round 4: the ballots of Cy move on
 Elected
   Ada  in round 1
   Bo   in round 4
+
+WARNING: rounding may have changed the result. A Gregory count of 57 valid ballots needs --places 2 or more.
