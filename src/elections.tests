@@ -341,8 +341,8 @@ test "voters who rank a slate first win a seat for each quota that they make up"
 
 // A very close count can turn on rounding without a warning, so the elections come from a fixed
 // seed. The test checks that rounding did change some of them.
-test "where few places change who wins a large Meek count, the sheet warns" {
-  rounding = each(Rounding.all)
+test "where few places change who wins a large count, the sheet warns" {
+  (method, rounding) = (each(Method.all), each(Rounding.all))
   var rng = random.new(1), changed = 0
   for _ in 0..100 {
     lines = List.filled_by(300, _ => {
@@ -351,7 +351,7 @@ test "where few places change who wins a large Meek count, the sheet warns" {
       Line { voters: 1 + rng.below(9), marks }
     })
 
-    setup = Setup { seats: 2 + rng.below(2), method: :meek, rounding, ties: :lot, has_lot: true }
+    setup = Setup { seats: 2 + rng.below(2), method, rounding, ties: :lot, has_lot: true }
     winners = read_back(Setup { ..setup, places: 9 }.printed_sheet(lines)).winners
     for places in 1..=5 {
       printed = read_back(Setup { ..setup, places }.printed_sheet(lines))
@@ -362,6 +362,20 @@ test "where few places change who wins a large Meek count, the sheet warns" {
   }
 
   expect changed > 0
+}
+
+test "with no warning, rounding never loses or makes a whole vote in a round" (
+  setup: Setup,
+  lines: List<Line>,
+) {
+  if setup.ballots(lines).is_empty() { return }
+  for places in 1..=3 {
+    printed = read_back(Setup { ..setup, places }.printed_sheet(lines))
+    if printed.warning is not none { continue }
+    for at in 1..printed.rounds.size {
+      expect (printed.rounds[at].lost - printed.rounds[at - 1].lost).abs() < 10.pow(places)
+    }
+  }
 }
 
 test "withdrawing candidates from outside the file reads it as if it had withdrawn them" (

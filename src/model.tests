@@ -94,16 +94,18 @@ pub fn count(contest: Contest) -> Answer {
     reasons: model.reasons,
     transfers: model.transfers,
     winners: model.winners.sorted(),
-    warning: warning(contest),
+    warning: model.warning(),
   }
 }
 
-fn warning(contest: Contest) -> Text? {
-  valid = contest.ballots.size
-  if not contest.is_meek or contest.one_vote >= valid { return none }
+fn Model.warning(self) -> Text? {
+  valid = @contest.ballots.size
+  if @contest.one_vote >= valid { return none }
+  if not @contest.is_meek and @passed_on.is_empty() { return none }
+  method = if @contest.is_meek { "Meek" } else { "Gregory" }
   digits = "{valid - 1}".size
   "WARNING: rounding may have changed the result. "
-    + "A Meek count of {valid} valid ballots needs --places {digits} or more.\n"
+    + "A {method} count of {valid} valid ballots needs --places {digits} or more.\n"
 }
 
 fn Model.fill_seats(edit self) {

@@ -30,7 +30,7 @@ pub fn write(election: Election, rules: Rules, outcome: Outcome) -> Text {
     blocks.push(sheet.result())
   }
 
-  if rules.places_needed(election.ballots.total) is some(places) {
+  if rules.places_needed(election.ballots.total, outcome.count.rounds) is some(places) {
     blocks.push(
       "WARNING: rounding may have changed the result. "
         + "A Meek count of {election.ballots.total} valid ballots needs --places {places} or more.\n"

@@ -58,21 +58,34 @@ test "withdrawals and seats that can't be filled are reported" {
   expect text.ends_with("  Bo  in round 1\n\nToo few candidates stood to fill 2 more seats.\n")
 }
 
-test "a sheet ends with the warning exactly when it's Meek's and has too few places" {
-  (method, rounding, needed) = (each(Method.all), each(Rounding.all), each(1..=9))
+test "a sheet ends with the warning exactly when it has too few places, by either method" {
+  (method, title) = each((Method.gregory, "Gregory"), (Method.meek, "Meek"))
+  (rounding, needed) = (each(Rounding.all), each(1..=9))
+
+  // Ada has a surplus either way, but it only has to move if there's a second seat.
+  (seats, last_winner) = each((1, "Ada"), (2, "Bo"))
 
   // These are the fewest and the most valid ballots that need that many places.
   valid = each(if needed == 1 { 1 } else { 10.pow(needed - 1) + 1 }, 10.pow(needed))
-  election = blt.parse("1 2\n{valid} 1 0\n0\n\"Ada\"\n\"Club\"")
+  election = blt.parse("3 {seats}\n{valid} 1 2 0\n0\n\"Ada\"\n\"Bo\"\n\"Cy\"\n\"Club\"")
   warning = "\nWARNING: rounding may have changed the result. "
-    + "A Meek count of {valid} valid ballots needs --places {needed} or more.\n"
+    + "A {title} count of {valid} valid ballots needs --places {needed} or more.\n"
   for places in 1..=9 {
-    breaker = TieBreaker { rule: :backward, lot: none }
+    breaker = TieBreaker { rule: :backward, lot: [0, 1, 2] }
     rules = Rules { method, precision: Precision { places, rounding }, breaker }
     text = write(election, rules, tabulate(election, rules))
-    expect text.cut_text("Too few candidates stood to fill 1 more seat.\n").1
-      == if method == :meek and places < needed { warning } else { "" }
+    result = text.cut_text("\nElected\n").1?.cut_text(last_winner).1
+    expect result?.cut('\n').1
+      == if places < needed and (method == :meek or seats == 2) { warning } else { "" }
   }
+}
+
+test "the warning follows the seats that couldn't be filled" {
+  election = blt.parse("1 2\n11 1 0\n0\n\"Ada\"\n\"Club\"")
+  breaker = TieBreaker { rule: :backward, lot: none }
+  rules = Rules { method: :meek, precision: Precision { places: 1, rounding: :up }, breaker }
+  expect write(election, rules, tabulate(election, rules))
+    .contains("\nToo few candidates stood to fill 1 more seat.\n\nWARNING: ")
 }
 
 test "a winner whose name begins with U+FEFF is declared by that name" {

@@ -9,6 +9,7 @@ import ./marks { Candidate }
 import ./meek
 import ./meek_rules
 import ./precision { Places, Precision }
+import ./round { Round }
 import ./ties { NeedsLot, TieBreaker }
 import ./vote_rules { is_fair_to_voters }
 
@@ -28,10 +29,12 @@ pub data Rules {
 
 // Returns the fewest places that are enough for this many valid ballots, if the rules have too few.
 // With too few, one step of a winner's fraction can be worth more than a whole vote.
-pub fn Rules.places_needed(self, ballots: Int) -> Places? {
+pub fn Rules.places_needed(self, ballots: Int, rounds: [Round]) -> Places? {
   require ballots <= max_ballots
 
-  claim (result is not none) == (@method == :meek and 10.power(@precision.places) < ballots)
+  claim (result is not none)
+    == (10.power(@precision.places) < ballots
+      and (@method == :meek or any round in rounds { round.transfer is :surplus(_) }))
   claim if result is some(places) { 10.power(places - 1) < ballots <= 10.power(places) }
 
   if @method != :meek or @precision.one_vote() >= ballots { return none }

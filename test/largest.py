@@ -51,8 +51,9 @@ for method in ["gregory", "meek"]:
         assert check_sums(sheet) == BALLOTS
         assert count(shuffled, method, rounding) == sheet
 
-sheet = count(lines, "meek", "up", places="8")
-assert sheet.endswith(f"A Meek count of {BALLOTS} valid ballots needs --places 9 or more.\n")
+for method in ["Gregory", "Meek"]:
+    sheet = count(lines, method.lower(), "up", places="8")
+    assert sheet.endswith(f"A {method} count of {BALLOTS} valid ballots needs --places 9 or more.\n")
 
 # The favorite resigns, and the two least popular candidates are among the sitting members.
 for method in ["gregory", "meek"]:
