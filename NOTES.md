@@ -21,8 +21,8 @@ None.
 8. A winner had reached the quota, took one of the last seats when there was one for everyone left,
    or is a sitting member.
 9. Every count comes to an end.
-10. A Meek sheet carries the warning exactly when it has too few places, and the warning changes
-    nothing else.
+10. A sheet carries the warning exactly when it has too few places and either it's Meek's or a
+    surplus moves in one of its rounds. The warning changes nothing else.
 11. Every candidate on a sheet has a visible name, which was one item in the file.
 12. A sitting member is never eliminated, and every finished recount elects them all, with no more
     newcomers than vacancies. Rule 1 holds for a recount too.
@@ -37,7 +37,7 @@ None.
 - There's no default lot. A count that needs one stops, and asks the officials for it.
 - Rounding up under Gregory makes votes, which the sheet shows as a negative loss.
 - A Meek count has settled when no fraction changes, even where that's slow.
-- Decimal places run from 1 to 9. Too few for a Meek count get a warning, and aren't refused.
+- Decimal places run from 1 to 9. Too few for a count get a warning, and aren't refused.
 - Votes are compared exactly as they're printed, with no margin, so candidates whom only rounding
   separates aren't tied.
 - Damage that leaves a well-formed file, such as a lost line of ballots, is counted as it stands.

@@ -86,13 +86,15 @@ them above it, with a surplus that doesn't move before the next elimination.
 Rounding applies to each ballot, so its effect grows with their number. With few places it can
 change who wins. With any number, it can separate candidates who'd otherwise be tied.
 
-A Meek count has too few places when 10 to the power of the places is less than the number of valid
-ballots. It's counted all the same, with the same exit code, but its sheet ends with a warning that
-gives the fewest places that would be enough:
+A count has too few places when 10 to the power of the places is less than the number of valid
+ballots. **Gregory's default of 5 places is too few for more than 100,000 ballots,** and can then
+elect someone else. The count goes ahead all the same, with the same exit code, but its sheet ends
+with a warning that gives the fewest places that would be enough:
 
     WARNING: rounding may have changed the result. A Meek count of 1000 valid ballots needs --places 3 or more.
 
-Gregory never warns. A very close count can turn on rounding even without a warning.
+A Gregory sheet warns only if a surplus moves in one of its rounds, since nothing else is rounded. A
+very close count can turn on rounding even without a warning.
 
 ### Candidates with no votes
 
@@ -201,9 +203,9 @@ The rules that the code is compared with are in `src/*_rules.stet`, and `tabulat
 - Each share is rounded in the chosen direction. A Gregory surplus loses or gains less than one step
   of the last place for each ballot that moves, and never gains when rounding down. Eliminations and
   Meek rounds lose nothing.
-- The rule for the warning picks out exactly the Meek counts in which 10 to the power of the places
-  is less than the valid ballots, and gives the fewest places that avoid the warning. Giving it the
-  right number of ballots, and printing its answer, are only tested.
+- The rule for the warning picks out exactly the counts in which 10 to the power of the places is
+  less than the valid ballots and, under Gregory, a surplus moved. It gives the fewest places that
+  avoid the warning. Giving it the right ballots and rounds, and printing its answer, are only tested.
 
 **The decisions**
 
@@ -238,9 +240,10 @@ paper has, the order that `--lot` or `--seed` gives, and the printed text, inclu
 values. Generated elections have mismarks, and any lot or none. Their printed figures, reasons,
 counts of mismarks, winners and warnings are compared with a separate ballot-by-ballot model. They're
 also checked for adding up, and for being the same after a shuffle. That a group of voters wins the
-seats that its quotas earn is tested only with 5 or more places, a vote to spare and no sitting
-members. With few places it can fail. A script counts and recounts a billion ballots. The model and
-the claims both follow this page, and neither has been compared with a published count.
+seats that its quotas earn is tested only in small elections, with 5 or more places, a vote to spare
+and no sitting members. With too few places it can fail, even at Gregory's default. A script counts
+and recounts a billion ballots. The model and the claims both follow this page, and neither has been
+compared with a published count.
 
 Three things about a recount are only tested too. `--withdraw` gives what an edited file would. Those
 who are elected without a quota are declared in the right order. And if the same count without

@@ -32,8 +32,8 @@ pub fn write(election: Election, rules: Rules, outcome: Outcome) -> Text {
 
   if rules.places_needed(election.ballots.total, outcome.count.rounds) is some(places) {
     blocks.push(
-      "WARNING: rounding may have changed the result. "
-        + "A Meek count of {election.ballots.total} valid ballots needs --places {places} or more.\n"
+      "WARNING: rounding may have changed the result. A {rules.method.title} count of "
+        + "{election.ballots.total} valid ballots needs --places {places} or more.\n"
     )
   }
 

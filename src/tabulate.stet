@@ -13,9 +13,9 @@ import ./round { Round }
 import ./ties { NeedsLot, TieBreaker }
 import ./vote_rules { is_fair_to_voters }
 
-pub table Method | description: Str             | usual_precision: Precision {
-  gregory        | "weighted inclusive Gregory" | Precision { places: 5, rounding: :down }
-  meek           | "Meek"                       | Precision { places: 9, rounding: :up }
+pub table Method | title: Str | description: Str             | usual_precision: Precision {
+  gregory        | "Gregory"  | "weighted inclusive Gregory" | Precision { places: 5, rounding: :down }
+  meek           | "Meek"     | "Meek"                       | Precision { places: 9, rounding: :up }
 }
 
 pub data Rules {
@@ -28,7 +28,8 @@ pub data Rules {
 }
 
 // Returns the fewest places that are enough for this many valid ballots, if the rules have too few.
-// With too few, one step of a winner's fraction can be worth more than a whole vote.
+// With too few, one step on each of a winner's ballots can add up to more than a whole vote.
+// Gregory only rounds when a surplus moves.
 pub fn Rules.places_needed(self, ballots: Int, rounds: [Round]) -> Places? {
   require ballots <= max_ballots
 
@@ -37,7 +38,8 @@ pub fn Rules.places_needed(self, ballots: Int, rounds: [Round]) -> Places? {
       and (@method == :meek or any round in rounds { round.transfer is :surplus(_) }))
   claim if result is some(places) { 10.power(places - 1) < ballots <= 10.power(places) }
 
-  if @method != :meek or @precision.one_vote() >= ballots { return none }
+  if @precision.one_vote() >= ballots { return none }
+  if @method == :gregory and not rounds.any(round => round.transfer is :surplus(_)) { return none }
   var places: Places = @precision.places + 1
   while 10.pow(places) < ballots { places += 1 }
   places
