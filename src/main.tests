@@ -21,6 +21,7 @@ const zeros_with_lot: Str = embed "../test/sheets/zeros_with_lot.txt"
 const zeros_need_lot: Str = embed "../test/sheets/zeros_need_lot.txt"
 const lost_to_rounding: Str = embed "../test/sheets/lost_to_rounding.txt"
 const enough_places: Str = embed "../test/sheets/enough_places.txt"
+const quoted_names: Str = embed "../test/sheets/quoted_names.txt"
 const level = "2 1\n1 1 0\n1 2 0\n0\n\"Ada\"\n\"Bo\"\n\"Club\"\n"
 
 fn with_tool(scene: fn()) {
@@ -140,6 +141,44 @@ test "two quoted items on a line aren't counted as one name" with scenarios {
       + "line, or write a party as in \"Ann A (Green)\"\n"
     expect run_command("--method gregory -", input: "2 1\n3 1 0\n2 2 0\n0\n{names}\n")
       == CommandResult { exit_code: 1, stderr }
+  })
+}
+
+test "nicknames and comments are told from the end of a name" with scenarios {
+  with_tool(() => {
+    input = """
+      4 1
+      12 1 2 0
+      4 2 0
+      3 3 0
+      2 4 0
+      0
+      "Ann "# the chair
+      "Bo Lee-"# x
+      "BoLee"# x
+      "Cy "Él 2" Day"  # was "Cy","Day"
+      "Ward #3 "North""# 2027
+      """
+
+    expect run_command("--method gregory --places 1 -", input: input)
+      == CommandResult { stdout: quoted_names }
+  })
+}
+
+test "a line whose quotes could be misread is refused, with its number" with scenarios {
+  with_tool(() => {
+    (lines, number) = each(
+      ([`"Ann "# 5'11"`, `"Bo"`, `"Club"`], 5),
+      ([`"Bo"`, `"Ann \"#1\" Lee"`, `"Club"`], 6),
+      ([`"Ann","Bo"`, `"Club"`, `"Source"`], 5),
+      ([`"Ann"`, `"Bo"`, `"The "Big"`], 7),
+      ([`"Ann "#1" Lee"`, `"Bo"`, `"Club"`], 5),
+      ([`"Ann""Bo"`, `"Club"`, `"Source"`], 5),
+    )
+
+    ran = run_command("--method gregory -", input: "2 1\n2 1 0\n3 2 0\n0\n{lines.join("\n")}\n")
+    expect ran.exit_code == 1 and ran.stdout == ""
+    expect ran.stderr.starts_with("tally: -:{number}: ")
   })
 }
 
