@@ -46,6 +46,13 @@ test "a file that's cut off anywhere is refused" {
   expect parse(club.bytes[..each(0..club.size)]) fails Problem { .. }
 }
 
+test "a file that's cut off in its title's nicknames is refused, unless a whole title is left" {
+  title = `"The "Big" and "2nd" vote"`
+  left = title[..each(1..title.size)]
+  is_whole = [`"The "`, `"The "Big" and "`].has(left)
+  expect (refusal(club.replace(`"Club #1"`, left)) == "accepted") == is_whole
+}
+
 test "a comment can't hide the ballots after it" {
   // The second box's lines end with CR alone, or a crash has left zeros in place of them.
   second_box = each("# Box 2\r9 2 0\r1 1 0\r", "# Box" + "\u{0}".repeat(14))
@@ -116,13 +123,13 @@ test "a # between a name's or a title's own quotes doesn't begin a comment" {
     2 1
     1 1 0
     0
-    "Ann "#1" Lee"
+    "Ann "No #1" Lee"
     "Bo"
-    "Vote for the "#1 Fan" of 2026"
+    "Vote for the “#1 Fan” of 2026"
     """)
 
-  expect election.names[0] == `Ann "#1" Lee`
-  expect election.title == `Vote for the "#1 Fan" of 2026`
+  expect election.names[0] == `Ann "No #1" Lee`
+  expect election.title == `Vote for the “#1 Fan” of 2026`
 }
 
 // Makes a file in which this line is both the only candidate's name and the title.
@@ -142,11 +149,17 @@ const comments: List<Text> = [
 const two_items =
   "looks like two quoted items: give each its own line, or write a party as in " + `"Ann A (Green)"`
 
-test "a name or a title is read as it was written, whatever comment follows it" {
+const stray_quote =
+  "has a stray quote: use single or curly quotes inside it, " + "and put a space before any comment"
+
+test "a name or a title is read as it was written, unless a # touches a quote and hides another" {
   name = [each(words), each(words), each(words)].first_items(each(1..=3)).join(" ")
-  file = file_naming("\"{name}\"{each(comments)}")
+  comment = each(comments)
+  file = file_naming("\"{name}\"{comment}")
   if name.contains(`" "`) {
     expect refusal(file) == "4: the name of candidate 1 {two_items}"
+  } else if name.contains(`"#`) or comment == `#known as "Al"` {
+    expect refusal(file) == "4: the name of candidate 1 {stray_quote}"
   } else {
     election = parse(file)
     expect election.names == [name] and election.title == name
@@ -162,19 +175,75 @@ test "any two items on one line are refused, as a name or as the title" {
   expect refusal("{start}\"Bo\"\n{line}") == "6: the election's title {two_items}"
 }
 
-test "other quotes in a name, and any in a comment, don't make two items" {
-  name = each(`Ann "Nan" Lee`, `Ann ""Nan""`, `Ann""Bo`, `Ann", "Bo`, `"Ann" & "Bo"`, `"Nan"`)
+test "nicknames, and any quotes in a comment, don't make two items" {
+  name = each(`Ann "Nan" Lee`, `Ann "Nan""Jo"`, `"Ann", "Bo"`, `"Ann" & "Bo"`, `"Nan"`)
   padding = each("", " ")
   election = parse(file_naming("\"{padding}{name}{padding}\"  # was \"Ann\" \"Green\""))
   expect election.names == [name] and election.title == name
 }
 
-// A lone quote is part of some names, such as Hebrew abbreviations.
-test "a name with a lone quote is read as it was written, or refused if its end is unclear" {
-  name = each(`ש"ס`, `The 12" Party`)
-  expect parse(file_naming("\"{name}\"{each("", " # sitting", "#sitting")}")).names == [name]
-  expect refusal(file_naming("\"{name}\" # known as \"Al\""))
-    == "4: the quotes don't show where a comment begins, so give it a line of its own"
+test "a name with a lone quote, or one that begins no nickname, is refused" {
+  name = each(`ש"ס`, `The 12" Party`, `Ann ""Nan""`, `Ann""Bo`, `Ann", "Bo`)
+  comment = each("", " # sitting", "#sitting", ` # known as "Al"`)
+  expect refusal(file_naming("\"{name}\"{comment}")) == "4: the name of candidate 1 {stray_quote}"
+}
+
+test "a letter or a digit in any script begins a nickname, and nothing else does" {
+  for first in "zÉßЖשع李ひ𐐀7٣७３".chars {
+    expect parse(file_naming("\"Ann \"{first}x\" Lee\"")).title == "Ann \"{first}x\" Lee"
+  }
+
+  for first in "#(_'.\\¿“²Ⅷ★ \u{a0}\u{301}\u{200b}".chars {
+    expect refusal(file_naming("\"Ann \"{first}x\" Lee\""))
+      == "4: the name of candidate 1 {stray_quote}"
+  }
+}
+
+test "any white space may follow a name, and sets a comment off" {
+  space = each("\t", "\u{a0}", " \u{3000} ")
+  expect parse(file_naming("\"Ann\"{space}{each("", "# 5'11\"")}")).title == "Ann"
+}
+
+// Tries each quote as the last, and returns the names that README.md's rule allows. It knows only
+// ASCII's letters and spaces.
+fn readings(line: Str) -> List<Text> {
+  var names = List<Text>()
+  for end in 1..line.size {
+    if line[end] != '"' { continue }
+    (name, rest) = (line[1..end], line[end + 1..])
+    parts = name.split('"').list()
+    var are_nicknames = parts.size % 2 == 1
+    for at in 1..parts.size by 2 {
+      if parts[at].is_empty() or not parts[at][0].is_letter() { are_nicknames = false }
+    }
+
+    is_comment = rest.trim().starts_with("#") and (rest.starts_with(" ") or not rest.has('"'))
+    if are_nicknames and (rest.is_blank() or is_comment) { names.push(name.trim()) }
+  }
+
+  names.filter(name => not name.is_empty() and not name.words().list().join(" ").contains(`" "`))
+}
+
+// Returns every line of up to this many characters after its opening quote.
+fn every_line(size: Int) -> List<Text> {
+  if size == 0 { return ["\""] }
+  shorter = every_line(size - 1)
+  ["\""] + shorter.flat_map(line => `"a #,`.char_list().map(char => "{line}{char}"))
+}
+
+test "every short line is read whole by the rule, or refused with its number" {
+  is_title = each(false, true)
+  for line in every_line(7) {
+    (last_lines, number) = if is_title { ("\"Bo\"\n{line}", 5) } else { ("{line}\n\"Club\"", 4) }
+    file = "1 1\n1 1 0\n0\n{last_lines}"
+    expected = readings(line)
+    if expected.is_empty() {
+      expect refusal(file).starts_with("{number}: ")
+    } else {
+      election = parse(file)
+      expect expected == [if is_title { election.title } else { election.names[0] }]
+    }
+  }
 }
 
 // Unicode's Default_Ignorable_Code_Point ranges, written out so as not to rely on the library.
