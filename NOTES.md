@@ -31,6 +31,7 @@ None.
 14. `--withdraw` counts exactly as if the file had also withdrawn those candidates.
 15. Candidates are eliminated together only with `--drop-zeros`, and nobody who holds any part of a
     vote is among them.
+16. A name or the title is read whole by README.md's one rule for quotes, or the file is refused.
 
 ## Other rules that a user would notice
 
@@ -42,10 +43,9 @@ None.
   separates aren't tied.
 - Damage that leaves a well-formed file, such as a lost line of ballots, is counted as it stands.
 - Names, the title and the seed can't hold control characters or direction marks.
-- Where a name could end at several quotes, it ends at the first that leaves its quotes in pairs, and
-  the rest is a comment. If none does, the file is refused.
-- Any of Unicode's spaces, such as a no-break space, separates two quoted items. With anything else
-  between the quotes, or nothing, as in `"Ann","Bo"` or `"Ann""Bo"`, the line is read as one name.
+- Any of Unicode's spaces, such as a no-break space, separates two quoted items, may follow a name,
+  and sets a comment off.
+- A nickname begins with one of Unicode's letters or decimal digits, so not with `²` or `Ⅷ`.
 - A name of only blank Braille cells (U+2800) is accepted, since Unicode calls it neither default
   ignorable nor white space.
 - A file is refused if a comment holds another kind of line ending, or an ASCII control character

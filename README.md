@@ -43,8 +43,16 @@ Blank lines are ignored, and `#` outside quotes begins a comment.
     "Dee"
     "The election's title"
 
-A name or the title may have quotes of its own, as in `"Ann "#1" Lee"`. But two of them with only
-spaces between are taken for two items on one line, and the file is refused. So write a party as
+Every name, and the title, is read by one rule, from left to right:
+
+- After the opening quote, a quote that's followed at once by a letter or a digit, in any script,
+  begins a nickname. The next quote closes it, as in `"Ann "Nan" Lee"`.
+- Any other quote ends the name. Only white space or a comment may follow.
+- A comment that touches that closing quote may hold no quote. One that's set off by a space may.
+
+Any other line is refused, such as `"Ann","Bo"` or `"Ann "#1" Lee"`. Use single or curly quotes for
+anything else, as in `"Ann '#1' Lee"` or `"Ann “#1” Lee"`. Two quotes with only spaces between them
+are taken for two items on one line, and are refused even inside a name. So write a party as
 `"Ann A (Green)"`, and not as `"Ann A" "Green"`.
 
 Invisible characters are those that Unicode calls default ignorable, such as a zero-width space. A
@@ -180,8 +188,8 @@ The rules that the code is compared with are in `src/*_rules.stet`, and `tabulat
 **The names**
 
 - The title and every name have a character that's neither invisible nor white space. That's checked
-  as each is read. Refusing two items on a line or a repeated name, and reading a good name as it was
-  written, are only tested.
+  as each is read. The rule for quotes, and refusing two items on a line or a repeated name, are only
+  tested.
 
 **The papers**
 

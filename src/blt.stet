@@ -60,16 +60,15 @@ fn Reader.new(input: [u8]) -> Reader {
 
 fn Reader.problem(self, message: Str) -> Problem { Problem { line: @line_number, message } }
 
-// Returns the next line that isn't blank or a comment, and leaves it to be read.
+// Returns the next line that isn't blank or a comment, and leaves it to be read. A line that begins
+// with a quote keeps its comment, since only `read_quoted` can tell where that begins.
 fn Reader.peek(edit self) -> Text? {
-  while @lines.get(@next) is some(line) {
+  while @lines.get(@next)?.trim() is some(line) {
     @line_number = @next + 1
-    (content, comment) = @split_comment(line.trim())
-    if comment.char_list().any(may_hide_lines) {
-      fail @problem("a comment has a control character, or a line ending other than LF or CR LF")
-    }
-
-    if not content.is_empty() { return content.trim() }
+    if line.starts_with("\"") { return line }
+    end = line.find_or_end('#')
+    @check_comment(line[end..])
+    if end > 0 { return line[..end].trim() }
     @next += 1
   }
 
@@ -82,37 +81,10 @@ fn Reader.read_line(edit self, expected: Str) -> Text {
   line
 }
 
-fn Reader.split_comment(self, line: Str) -> (Str, Str) {
-  end = if line.starts_with("\"") { @end_of_quoted(line) } else { line.find_or_end('#') }
-  (line[..end], line[end..])
-}
-
-// A name may have quotes and # of its own, so several quotes may look like its last. Then it ends
-// at the first of them that makes a pair.
-fn Reader.end_of_quoted(self, line: Str) -> Size {
-  var ends = List<Size>(), is_paired = false
-  for at in 1..line.size {
-    if line[at] != '"' { continue }
-    is_paired = not is_paired
-    if not may_be_last_quote(line, at) { continue }
-    if is_paired { return at + 1 }
-    ends.push(at + 1)
+fn Reader.check_comment(self, comment: Str) {
+  if comment.char_list().any(may_hide_lines) {
+    fail @problem("a comment has a control character, or a line ending other than LF or CR LF")
   }
-
-  if ends.size > 1 {
-    fail @problem("the quotes don't show where a comment begins, so give it a line of its own")
-  }
-
-  ends.first() else line.size
-}
-
-// Only a comment may follow the last quote. The second quote of "Ann "#1" Lee" begins a word, so
-// its # isn't one.
-fn may_be_last_quote(line: Str, at: Size) -> Bool {
-  rest = line[at + 1..]
-  begins_word = at == 1 or line[at - 1] is ' ' | '(' | '[' | '/' | '-'
-  if rest.starts_with("#") { return not begins_word }
-  rest.is_empty() or rest.trim_start().starts_with("#")
 }
 
 // A comment that runs on past another system's line ending, or into damage, may hold ballots.
@@ -199,8 +171,8 @@ fn Reader.read_quoted(edit self, expected: Str) -> Text {
   claim if succeeds { is_legible(result) }
 
   line = @read_line(expected)
-  quoted = line.strip_prefix("\"")?.strip_suffix("\"")
-    else fail @problem("expected {expected}, in double quotes")
+  (quoted, comment) = split_quoted(line) else fail @wrong_quotes(line, expected)
+  @check_comment(comment)
   text = unicode.trim(quoted)
   if looks_blank(text) { fail @problem("{expected} is blank") }
 
@@ -209,18 +181,61 @@ fn Reader.read_quoted(edit self, expected: Str) -> Text {
     fail @problem("{expected} has a control character")
   }
 
-  if has_two_items(text) {
-    fail @problem(
-      "{expected} looks like two quoted items: give each its own line, "
-        + `or write a party as in "Ann A (Green)"`
-    )
-  }
-
+  if has_two_items(text) { fail @two_items(expected) }
   text
 }
 
-// Takes what's inside a line's outer quotes. Two quotes with only spaces between them end one item
-// and begin another.
+// Returns what's between a line's outer quotes, and its comment, or none if it breaks the rule.
+fn split_quoted(line: Str) -> (Str, Str)? {
+  rest = try line.strip_prefix("\"")
+  end = try find_closing_quote(rest)
+  (gap, comment) = unicode.split_prefix_where(rest[end + 1..], char => char.is_space())
+  if not comment.is_empty() and not comment.starts_with("#") { return none }
+
+  // In "Ann "#1" Lee", what looks like a comment may be the rest of the name.
+  if gap.is_empty() and comment.has('"') { return none }
+  (rest[..end], comment)
+}
+
+// Takes what follows the opening quote, and passes over any nicknames.
+fn find_closing_quote(text: Str) -> Size? {
+  var is_in_nickname = false
+  for at, byte in text.bytes {
+    if byte != '"' { continue }
+    if not is_in_nickname and not starts_with_letter_or_digit(text[at + 1..]) { return at }
+    is_in_nickname = not is_in_nickname
+  }
+
+  none
+}
+
+fn starts_with_letter_or_digit(text: Str) -> Bool {
+  text.bytes.decode_char(0) is some((char, _))
+    and (unicode.is_letter(char) or unicode.is_digit(char))
+}
+
+// Chooses the message for a line that `split_quoted` can't read.
+fn Reader.wrong_quotes(self, line: Str, expected: Str) -> Problem {
+  if not line.starts_with("\"") or line.count("\"") <= 2 {
+    return @problem("expected {expected}, in double quotes")
+  }
+
+  if has_two_items(line[1..]) { return @two_items(expected) }
+  @problem(
+    "{expected} has a stray quote: use single or curly quotes inside it, "
+      + "and put a space before any comment"
+  )
+}
+
+fn Reader.two_items(self, expected: Str) -> Problem {
+  @problem(
+    "{expected} looks like two quoted items: give each its own line, "
+      + `or write a party as in "Ann A (Green)"`
+  )
+}
+
+// Takes text from after a line's opening quote. Two quotes with only spaces between them end one
+// item and begin another.
 fn has_two_items(text: Str) -> Bool {
   parts = text.split('"').list()
   parts.size > 2
