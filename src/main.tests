@@ -22,6 +22,7 @@ const zeros_need_lot: Str = embed "../test/sheets/zeros_need_lot.txt"
 const lost_to_rounding: Str = embed "../test/sheets/lost_to_rounding.txt"
 const enough_places: Str = embed "../test/sheets/enough_places.txt"
 const quoted_names: Str = embed "../test/sheets/quoted_names.txt"
+const surnames_first: Str = embed "../test/sheets/surnames_first.txt"
 const level = "2 1\n1 1 0\n1 2 0\n0\n\"Ada\"\n\"Bo\"\n\"Club\"\n"
 
 fn with_tool(scene: fn()) {
@@ -243,6 +244,15 @@ test "a lot or a seed breaks that tie" with scenarios {
     seeded = run_command("--method gregory --seed 4162 level.blt").stdout
     expect seeded.contains("Seed of the lot          \"4162\"\n")
     expect seeded.ends_with("Bo  in round 2\n")
+  })
+}
+
+test "lists can be read when surnames come first" with scenarios {
+  with_tool(() => {
+    input = "6 2\n9 1 0\n5 4 0\n3 2 4 0\n2 3 1 0\n1 5 3 0\n1 6 4 0\n0\n\"Lee, Ann\"\n\"Day, Bo\"\n"
+      + "\"Cy and Al\"\n\"Dee\"\n\"Sandy\"\n\"Fay\"\n\"Surnames first\"\n"
+    expect run_command("--method gregory --places 2 --lot 3,1,2,4,5,6 -", input: input)
+      == CommandResult { stdout: surnames_first }
   })
 }
 
