@@ -101,8 +101,10 @@ fn Setup.file(self, lines: [Line]) -> Text {
   file + "0\n{quoted.join("")}\"Title\""
 }
 
-fn Setup.printed_sheet(self, lines: [Line]) -> Text {
-  election = blt.parse(@file(lines))
+fn Setup.printed_sheet(self, lines: [Line]) -> Text { @sheet_for(@file(lines)) }
+
+fn Setup.sheet_for(self, file: Str) -> Text {
+  election = blt.parse(file)
   precision = Precision { places: @places, rounding: @rounding }
   breaker = TieBreaker { rule: @ties, lot: @lot() }
   rules = Rules {
@@ -567,4 +569,65 @@ test "a recount keeps its promises when groups are eliminated" {
   }
 
   expect overruled > 0
+}
+
+// Takes a sheet whose names are an @ and a letter, and returns what it should be if one of them had
+// a comma or an "and". It finds the lists by their shape, whichever line they're on.
+fn with_awkward_name(printed: Str, plain: Str, awkward: Str) -> Text {
+  var expected = "", rest = printed
+  while rest.find('@') is some(at) {
+    expected += rest[..at]
+    var list: List<Text> = [rest[at..at + 2]], end = at + 2
+    while [", @", " and @"].first_where(joint => rest[end..].starts_with(joint)) is some(joint) {
+      end += joint.size + 1
+      list.push(rest[end - 2..end])
+    }
+
+    var written: Text = rest[at..end]
+    if list.size > 1 and list.has(plain) {
+      for name in list { written = written.replace(name, "\"{name}\"") }
+    }
+
+    expected += written.replace(plain, awkward)
+    rest = rest[end..]
+  }
+
+  expected + rest
+}
+
+// An earlier round leaves two of three still tied, which drawn elections hardly ever do.
+const two_step_tie: List<Line> = [
+  Line { voters: 3, marks: [0] },
+  Line { voters: 4, marks: [1] },
+  Line { voters: 5, marks: [2] },
+  Line { voters: 1, marks: [3, 0] },
+  Line { voters: 1, marks: [3, 1] },
+  Line { voters: 1, marks: [4, 0] },
+]
+
+// The test checks that each kind of list came up.
+test "a name with a comma or an and quotes every list that it's in, and changes nothing else" {
+  (method, ending) = (each(Method.all), each(", Jo", " and Jo"))
+  var rng = random.new(7), quoted = Set<Text>()
+  for _ in 0..500 {
+    setup = setup_dropping_zeros(edit rng, method)
+    lines = [close_election(edit rng), lopsided_election(edit rng), two_step_tie][rng.below(3)]
+    file = setup.file(lines).replace("\n\"", "\n\"@")
+    plain = "@{Char(names[rng.below(candidates)])}"
+    printed = setup.sheet_for(file.replace(plain, plain + ending))
+
+    // The tables are padded to fit the longer name.
+    expect printed.words().list()
+      == with_awkward_name(setup.sheet_for(file), plain, plain + ending).words().list()
+    for line in printed.lines() {
+      if line.has('"') { quoted.add(line) }
+    }
+  }
+
+  kinds = [
+    "Lot, most", "Sitting members", "the ballots of", "have no votes", "are tied", "The fewest: \"",
+    "By lot among", "NO RESULT",
+  ]
+
+  expect kinds.filter(kind => not quoted.any(line => line.contains(kind))) == []
 }

@@ -106,3 +106,36 @@ test "wherever the sheet has a name or the title, it has their invisible charact
   // The padding may differ, since a terminal gives a soft hyphen a column.
   expect sheet_for(file, method, lot).words().list() == expected.words().list()
 }
+
+test "a list is quoted just when one of its names has a comma, or an and between spaces" {
+  (name, is_quoted) = each(
+    ("Lee, Ann", true),
+    ("Lee,Ann", true),
+    ("Lee \"Nan\", Ann", true),
+    ("Al and Jo", true),
+    ("Al\u{a0}and\u{3000}Jo", true),
+    ("Al and\u{200b} Jo", true),
+    ("Sandy Rand Jr", false),
+    ("Al And Jo", false),
+    ("Al-and-Jo", false),
+    ("and Jo", false),
+    ("Al and", false),
+    ("Ann \"Nan\" Lee", false),
+  )
+
+  text = sheet_for(three_way_tie.replace("Dee", name), :gregory, lot: [4, 2, 3, 1, 0])
+  lot = if is_quoted {
+    "\"Eli\", \"Cy\", \"{name}\", \"Bo\" and \"Ada\""
+  } else {
+    "Eli, Cy, {name}, Bo and Ada"
+  }
+
+  expect text.contains("Lot, most favored first  {lot}\n")
+  expect text.contains("\n  Ada, Bo and Cy are tied on 3.00000 votes.\n")
+}
+
+test "the withdrawn are quoted as any list is, but not if there's just one" {
+  (withdrawn, row) = each(("-1", "Lee, Ann"), ("-1 -2", "\"Lee, Ann\" and \"Bo\""))
+  file = file_with("{withdrawn}\n1 3 0").replace("Ada", "Lee, Ann")
+  expect sheet_for(file, :gregory).contains("Withdrawn       {row}\n")
+}
