@@ -46,6 +46,8 @@ None.
 - Any of Unicode's spaces, such as a no-break space, separates two quoted items, may follow a name,
   and sets a comment off.
 - A nickname begins with one of Unicode's letters or decimal digits, so not with `²` or `Ⅷ`.
+- A list is quoted for an `and` in lower case only, with any kind of space on each side, and whatever
+  invisible characters it has. A name's own quotes are printed as written.
 - A name of only blank Braille cells (U+2800) is accepted, since Unicode calls it neither default
   ignorable nor white space.
 - A file is refused if a comment holds another kind of line ending, or an ASCII control character

@@ -136,6 +136,15 @@ in it is treated as having more votes.
 
 If a lot is needed and neither was given, the sheet stops at that tie and declares no result.
 
+### Lists of names
+
+Wherever a sheet lists two or more names, and any of them has a comma or the word `and` between
+spaces, every name in that list is in double quotes:
+
+    Lot, most favored first  "Fox, Cy", "Lee, Ann" and "Day, Bo"
+
+A name is never quoted in a table of candidates, on its own, or beside its figure.
+
 ## Filling a vacancy
 
 When a member resigns, recount the original file without them, and name the members who stay. In

@@ -2,6 +2,7 @@
 import unicode
 import ./count { Count, Decision, Status }
 import ./election { Election }
+import ./invisible { without_invisible }
 import ./marks { Candidate, Flaw }
 import ./round { Settling, Surplus, Tally }
 import ./tabulate { Outcome, Rules, first_statuses }
@@ -53,10 +54,19 @@ fn listed(items: [Text]) -> Text {
   "{items[..items.size - 1].join(", ")} and {items[items.size - 1]}"
 }
 
+// Such a name has one of the joints that `listed` puts between items.
+fn looks_like_a_list(name: Str) -> Bool {
+  visible = without_invisible(name)
+  words = unicode.split_where(visible, char => char.is_space())
+  name.has(',') or (words.size > 2 and words[1..words.size - 1].has("and"))
+}
+
 fn Sheet.name(self, candidate: Candidate) -> Text { @election.names[candidate] }
 
 fn Sheet.names(self, candidates: [Candidate]) -> Text {
-  listed(candidates.map(each => @name(each)))
+  names = candidates.map(each => @name(each))
+  needs_quotes = names.size > 1 and names.any(name => looks_like_a_list(name))
+  listed(if needs_quotes { names.map(name => "\"{name}\"") } else { names })
 }
 
 fn Sheet.is_recount(self) -> Bool { not @rules.sitting.is_empty() }
