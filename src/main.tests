@@ -196,6 +196,16 @@ test "a name that can't be seen, or told from another, is refused" with scenario
   })
 }
 
+test "names that differ only in the kind or length of a space are refused" with scenarios {
+  with_tool(() => {
+    second = each("Bo\u{a0}Lee", "Bo  Lee", "Bo\u{a0} Lee")
+    input = "2 1\n2 1 0\n3 2 0\n0\n\"Bo Lee\"\n\"{second}\"\n\"Club\"\n"
+    ran = run_command("--method gregory -", input: input)
+    expect ran.exit_code == 1 and ran.stdout == ""
+    expect ran.stderr.starts_with("tally: -:6: another candidate is also called ")
+  })
+}
+
 test "a seed that can't be seen is refused" with scenarios {
   with_tool(() => {
     stderr = "tally: --seed: must be one line of text, and not blank (see --help)\n"
