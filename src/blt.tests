@@ -1,3 +1,4 @@
+import random
 import ./ballots { Bundle }
 
 const club = """
@@ -299,6 +300,41 @@ test "names that differ only by invisible characters and case are the same" {
     name = "{before}{char}{after}"
     expect refusal(file_with("Zoé", name)) == "5: another candidate is also called \"{name}\""
     expect refusal(file_with(name, "Zoé")) == "5: another candidate is also called \"Zoé\""
+  }
+}
+
+// Unicode's White_Space characters, less those that a name can't hold.
+const spaces = " \u{a0}\u{1680}\u{2000}\u{2001}\u{2002}\u{2003}\u{2004}\u{2005}\u{2006}\u{2007}"
+  + "\u{2008}\u{2009}\u{200a}\u{202f}\u{205f}\u{3000}"
+
+// Writes these words in any case, with any runs of spaces between them, and invisible characters
+// here and there.
+fn disguised(name: Str, edit rng: random.Rng) -> Text {
+  var written = ""
+  for char in name.chars {
+    for _ in 0..if char == ' ' { 1 + rng.below(3) } else { 1 } {
+      options = if char == ' ' { spaces } else { "{char}{char.lower_ascii()}" }
+      written.push_char(options.char_list()[rng.below(options.char_count())])
+      written += ["", "", "\u{200b}", "\u{ad}", "\u{feff}"][rng.below(5)]
+    }
+  }
+
+  written
+}
+
+test "however names are written, they're refused just when they read the same" (seed: u32) {
+  var rng = random.new(seed)
+  alike = ["BO LEE", "BOLEE", "B OLEE", "BO L EE", "BO-LEE", "LEE BO"]
+  for first in alike {
+    for last in alike {
+      names: List<Text> = [disguised(first, edit rng), "Ada", disguised(last, edit rng)]
+      file = "3 1\n1 1 0\n0\n{names.map(name => "\"{name}\"\n").join("")}\"Club\""
+      if first == last {
+        expect refusal(file) == "6: another candidate is also called \"{names[2]}\""
+      } else {
+        expect parse(file).names == names
+      }
+    }
   }
 }
 
