@@ -2,7 +2,9 @@
 
 ## Open questions about the spec
 
-None.
+- Should `Işık` and `IŞIK` be refused as one name? In Turkish they differ only in case, but case here
+  follows Unicode's default rules, which pair `I` with `i`, so both are accepted. Taking `ı` and `i`
+  as one letter would also refuse different names, such as `Kır` and `Kir`.
 
 ## Rules that must always hold
 
@@ -32,6 +34,8 @@ None.
 15. Candidates are eliminated together only with `--drop-zeros`, and nobody who holds any part of a
     vote is among them.
 16. A name or the title is read whole by README.md's one rule for quotes, or the file is refused.
+17. No two candidates' names differ only in case, invisible characters, or the kind or length of a
+    space.
 
 ## Other rules that a user would notice
 

@@ -57,8 +57,9 @@ are taken for two items on one line, and are refused even inside a name. So writ
 
 Invisible characters are those that Unicode calls default ignorable, such as a zero-width space. A
 name, a title or a seed with nothing but these and white space is refused as blank. Names that differ
-only by these or by case are refused as the same. In any other name they're printed as written, since
-some languages need the joiners, but a direction mark is refused.
+only by these, by case, or by the kind or length of a space are refused as the same, though `BoLee`
+isn't `Bo Lee`. Any other name is printed as written, since some languages need the joiners, but a
+direction mark is refused.
 
 A file may hold up to a billion ballots. One that breaks the format, names an unknown candidate or
 has no valid ballot is refused whole. Voters' own mistakes are handled as below, and the sheet says

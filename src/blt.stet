@@ -158,13 +158,19 @@ fn Reader.read_names(edit self, candidates: Size) -> List<Text> {
   var names = List<Text>(), keys = Set<Text>()
   for number in 1..=candidates {
     name = @read_quoted("the name of candidate {number}")
-    key = unicode.name_key(without_invisible(name))
+    key = comparison_key(name)
     if keys.has(key) { fail @problem("another candidate is also called \"{name}\"") }
     keys.add(key)
     names.push(name)
   }
 
   names
+}
+
+// Invisible characters go first, since one may be in the middle of a run of spaces.
+fn comparison_key(name: Str) -> Text {
+  visible = without_invisible(name)
+  unicode.name_key(unicode.words(visible).join(" "))
 }
 
 fn Reader.read_quoted(edit self, expected: Str) -> Text {
