@@ -1,28 +1,9 @@
 // These tests run the real main on a simulated machine.
 import server/scenarios { CommandResult, run_command, start_command }
+import ./testing/samples { sample }
 
-const club: Str = embed "../examples/club.blt"
-const club_by_gregory: Str = embed "../examples/club.gregory.txt"
-const club_by_meek: Str = embed "../examples/club.meek.txt"
-const allotment: Str = embed "../examples/allotment.blt"
-const without_ada: Str = embed "../test/sheets/without_ada.txt"
-const recount_by_gregory: Str = embed "../examples/allotment.recount.txt"
-const recount_by_meek: Str = embed "../test/sheets/recount_by_meek.txt"
-const tie_for_vacancy: Str = embed "../test/sheets/tie_for_vacancy.txt"
-const recount_needs_lot: Str = embed "../test/sheets/recount_needs_lot.txt"
-const too_few_newcomers: Str = embed "../test/sheets/too_few_newcomers.txt"
-const zeros_together: Str = embed "../test/sheets/zeros_together.txt"
-const zeros_by_gregory: Str = embed "../test/sheets/zeros_by_gregory.txt"
-const zeros_by_meek: Str = embed "../test/sheets/zeros_by_meek.txt"
-const one_zero: Str = embed "../test/sheets/one_zero.txt"
-const rounded_to_zero: Str = embed "../test/sheets/rounded_to_zero.txt"
-const tie_after_zeros: Str = embed "../test/sheets/tie_after_zeros.txt"
-const zeros_with_lot: Str = embed "../test/sheets/zeros_with_lot.txt"
-const zeros_need_lot: Str = embed "../test/sheets/zeros_need_lot.txt"
-const lost_to_rounding: Str = embed "../test/sheets/lost_to_rounding.txt"
-const enough_places: Str = embed "../test/sheets/enough_places.txt"
-const quoted_names: Str = embed "../test/sheets/quoted_names.txt"
-const surnames_first: Str = embed "../test/sheets/surnames_first.txt"
+const club = sample("club.blt")
+const allotment = sample("allotment.blt")
 const level = "2 1\n1 1 0\n1 2 0\n0\n\"Ada\"\n\"Bo\"\n\"Club\"\n"
 
 fn with_tool(scene: fn()) {
@@ -38,16 +19,17 @@ fn with_tool(scene: fn()) {
 
 test "a file or standard input is counted" with scenarios {
   with_tool(() => {
-    expect run_command("--method gregory club.blt") == CommandResult { stdout: club_by_gregory }
+    expect run_command("--method gregory club.blt")
+      == CommandResult { stdout: sample("club.gregory.txt") }
     expect run_command("--method gregory -", input: club)
-      == CommandResult { stdout: club_by_gregory }
+      == CommandResult { stdout: sample("club.gregory.txt") }
   })
 }
 
 test "the example's sheet under Meek rules" with scenarios {
   with_tool(() => {
     expect run_command("--method meek --seed 4162 club.blt")
-      == CommandResult { stdout: club_by_meek }
+      == CommandResult { stdout: sample("club.meek.txt") }
   })
 }
 
@@ -84,12 +66,11 @@ test "a count whose few places elect the wrong person ends with a warning" with 
 // Cy should beat Dee by 12 votes, but more than that are lost to rounding at 5 places.
 test "a Gregory count warns when even its default places are too few" with scenarios {
   with_tool(() => {
-    input = "4 3\n750007 1 2 3 0\n249993 4 0\n0\n"
-      + "\"Ada\"\n\"Bo\"\n\"Cy\"\n\"Dee\"\n\"City council\"\n"
+    input = sample("lost_to_rounding.blt")
     expect run_command("--method gregory -", input: input)
-      == CommandResult { stdout: lost_to_rounding }
+      == CommandResult { stdout: sample("lost_to_rounding.txt") }
     expect run_command("--method gregory --places 6 -", input: input)
-      == CommandResult { stdout: enough_places }
+      == CommandResult { stdout: sample("lost_to_rounding.6_places.txt") }
   })
 }
 
@@ -147,22 +128,9 @@ test "two quoted items on a line aren't counted as one name" with scenarios {
 
 test "nicknames and comments are told from the end of a name" with scenarios {
   with_tool(() => {
-    input = """
-      4 1
-      12 1 2 0
-      4 2 0
-      3 3 0
-      2 4 0
-      0
-      "Ann "# the chair
-      "Bo Lee-"# x
-      "BoLee"# x
-      "Cy "Él 2" Day"  # was "Cy","Day"
-      "Ward #3 "North""# 2027
-      """
-
+    input = sample("quoted_names.blt")
     expect run_command("--method gregory --places 1 -", input: input)
-      == CommandResult { stdout: quoted_names }
+      == CommandResult { stdout: sample("quoted_names.txt") }
   })
 }
 
@@ -259,10 +227,9 @@ test "a lot or a seed breaks that tie" with scenarios {
 
 test "lists can be read when surnames come first" with scenarios {
   with_tool(() => {
-    input = "6 2\n9 1 0\n5 4 0\n3 2 4 0\n2 3 1 0\n1 5 3 0\n1 6 4 0\n0\n\"Lee, Ann\"\n\"Day, Bo\"\n"
-      + "\"Cy and Al\"\n\"Dee\"\n\"Sandy\"\n\"Fay\"\n\"Surnames first\"\n"
+    input = sample("surnames_first.blt")
     expect run_command("--method gregory --places 2 --lot 3,1,2,4,5,6 -", input: input)
-      == CommandResult { stdout: surnames_first }
+      == CommandResult { stdout: sample("surnames_first.txt") }
   })
 }
 
@@ -279,7 +246,7 @@ test "--withdraw alone recounts without a member, and may unseat another" with s
     expect run_command("--method gregory allotment.blt").stdout
       .ends_with("\nElected\n  Bo   in round 1\n  Ada  in round 1\n  Cy   in round 5\n")
     expect run_command("--method gregory --withdraw 1 allotment.blt")
-      == CommandResult { stdout: without_ada }
+      == CommandResult { stdout: sample("allotment.without_ada.txt") }
   })
 }
 
@@ -328,36 +295,35 @@ test "withdrawals that leave no valid ballot exit with 1, as a wrong file still 
 test "a recount fills the vacancy, and unseats nobody" with scenarios {
   with_tool(() => {
     options = "--withdraw 1 --sitting {each("2,3", "3,2")} allotment.blt"
-    expect run_command("--method gregory {options}") == CommandResult { stdout: recount_by_gregory }
+    expect run_command("--method gregory {options}")
+      == CommandResult { stdout: sample("allotment.recount.txt") }
     expect run_command("--method meek --places 4 {options}")
-      == CommandResult { stdout: recount_by_meek }
+      == CommandResult { stdout: sample("allotment.recount_by_meek.txt") }
   })
 }
 
 test "the original lot breaks a tie for the last vacancy" with scenarios {
   with_tool(() => {
-    input = "6 4\n24 2 0\n24 3 0\n24 5 0\n3 4 0\n20 1 6 0\n5 1 0\n0\n"
-      + "\"Ada\"\n\"Bo\"\n\"Cy\"\n\"Dee\"\n\"Eli\"\n\"Fay\"\n\"Parish council\"\n"
+    input = sample("tie_for_vacancy.blt")
     options = "--method gregory --places 2 --lot 5,1,3,2,4,6 --withdraw 1 --sitting 4,5,6"
-    expect run_command("{options} -", input: input) == CommandResult { stdout: tie_for_vacancy }
+    expect run_command("{options} -", input: input)
+      == CommandResult { stdout: sample("tie_for_vacancy.txt") }
   })
 }
 
 test "a recount stops for a lot and warns, as any count does" with scenarios {
   with_tool(() => {
-    input = "6 2\n4 1 6 0\n2 2 0\n2 3 0\n2 4 0\n3 5 0\n0\n"
-      + "\"Ada\"\n\"Bo\"\n\"Cy\"\n\"Dee\"\n\"Eli\"\n\"Fay\"\n\"Club officers\"\n"
+    input = sample("recount_needs_lot.blt")
     ran = run_command("--method meek --places 1 --withdraw 1 --sitting 3 -", input: input)
-    expect ran.exit_code == 3 and ran.stdout == recount_needs_lot
+    expect ran.exit_code == 3 and ran.stdout == sample("recount_needs_lot.txt")
   })
 }
 
 test "a recount with too few newcomers says how many seats are left" with scenarios {
   with_tool(() => {
-    input = "5 4\n-5\n9 1 2 0\n6 2 0\n1 3 0\n2 4 0\n1 5 4 0\n0\n"
-      + "\"Ada\"\n\"Bo\"\n\"Cy\"\n\"Dee\"\n\"Eli\"\n\"Trustees\"\n"
+    input = sample("too_few_newcomers.blt")
     expect run_command("--method gregory --places 2 --withdraw 1,5 --sitting 2,3 -", input: input)
-      == CommandResult { stdout: too_few_newcomers }
+      == CommandResult { stdout: sample("too_few_newcomers.txt") }
   })
 }
 
@@ -365,7 +331,7 @@ test "--sitting works without --withdraw" with scenarios {
   with_tool(() => {
     input = allotment.replace("6 3\n", "6 3\n-1\n")
     expect run_command("--method gregory --sitting 2,3 -", input: input)
-      == CommandResult { stdout: recount_by_gregory }
+      == CommandResult { stdout: sample("allotment.recount.txt") }
   })
 }
 
@@ -394,38 +360,38 @@ const six_names = "\"Ada\"\n\"Bo\"\n\"Cy\"\n\"Dee\"\n\"Eli\"\n\"Fay\"\n"
 
 test "--drop-zeros finishes a count that would stop for a lot" with scenarios {
   with_tool(() => {
-    input = "6 1\n9 1 0\n8 3 0\n4 5 2 3 0\n0\n{six_names}\"Chair\"\n"
+    input = sample("zeros_together.blt")
     expect run_command("--method gregory --drop-zeros -", input: input)
-      == CommandResult { stdout: zeros_together }
+      == CommandResult { stdout: sample("zeros_together.txt") }
 
     ran = run_command("--method gregory -", input: input)
-    expect ran.exit_code == 3 and ran.stdout == zeros_need_lot
+    expect ran.exit_code == 3 and ran.stdout == sample("zeros_together.without_option.txt")
   })
 }
 
 test "a surplus moves first, and saves whoever it reaches from the group" with scenarios {
   with_tool(() => {
-    input = "7 2\n10 1 2 0\n4 1 5 3 0\n7 2 0\n6 3 0\n3 4 6 3 0\n0\n{six_names}\"Gus\"\n\"Board\"\n"
+    input = sample("zeros_after_surplus.blt")
     expect run_command("--method gregory --drop-zeros -", input: input)
-      == CommandResult { stdout: zeros_by_gregory }
+      == CommandResult { stdout: sample("zeros_after_surplus.gregory.txt") }
     expect run_command("--method meek --places 4 --drop-zeros -", input: input)
-      == CommandResult { stdout: zeros_by_meek }
+      == CommandResult { stdout: sample("zeros_after_surplus.meek.txt") }
   })
 }
 
 test "just one candidate with no votes is eliminated in the usual words" with scenarios {
   with_tool(() => {
-    input = "4 1\n9 1 0\n8 3 0\n4 4 2 3 0\n0\n\"Ada\"\n\"Bo\"\n\"Cy\"\n\"Dee\"\n\"Chair\"\n"
+    input = sample("one_zero.blt")
     expect run_command("--method meek --places 2 --drop-zeros -", input: input)
-      == CommandResult { stdout: one_zero }
+      == CommandResult { stdout: sample("one_zero.txt") }
   })
 }
 
 test "ballots whose value was rounded to nothing are no votes" with scenarios {
   with_tool(() => {
-    input = "6 2\n21 1 4 3 0\n19 2 0\n17 3 0\n0\n{six_names}\"Stewards\"\n"
+    input = sample("rounded_to_zero.blt")
     expect run_command("--method gregory --places 1 --drop-zeros -", input: input)
-      == CommandResult { stdout: rounded_to_zero }
+      == CommandResult { stdout: sample("rounded_to_zero.txt") }
   })
 }
 
@@ -445,17 +411,17 @@ test "a group's worthless ballots pass over the rest of the group" with scenario
 
 test "a group leaves out the withdrawn, and a tie with votes still needs a lot" with scenarios {
   with_tool(() => {
-    input = "7 1\n-5\n5 1 0\n3 2 3 0\n3 3 2 0\n0\n{six_names}\"Gus\"\n\"Treasurer\"\n"
+    input = sample("tie_after_zeros.blt")
     ran = run_command("--method gregory --withdraw 7 --drop-zeros -", input: input)
-    expect ran.exit_code == 3 and ran.stdout == tie_after_zeros
+    expect ran.exit_code == 3 and ran.stdout == sample("tie_after_zeros.txt")
   })
 }
 
 test "a lot plays no part in a group" with scenarios {
   with_tool(() => {
-    input = "6 1\n8 1 0\n5 2 3 0\n4 3 2 0\n1 4 3 0\n0\n{six_names}\"Secretary\"\n"
+    input = sample("zeros_with_lot.blt")
     expect run_command("--method gregory --lot 6,5,4,3,2,1 --drop-zeros -", input: input)
-      == CommandResult { stdout: zeros_with_lot }
+      == CommandResult { stdout: sample("zeros_with_lot.txt") }
   })
 }
 

@@ -1,6 +1,7 @@
 import ./blt
 import ./precision { Precision, Rounding }
 import ./tabulate { Method, tabulate }
+import ./testing/samples { sample }
 import ./ties { TieBreaker }
 
 fn sheet_for(file: [u8], method: Method, lot: List<Candidate>? = none) -> Text {
@@ -10,11 +11,8 @@ fn sheet_for(file: [u8], method: Method, lot: List<Candidate>? = none) -> Text {
   write(election, rules, tabulate(election, rules))
 }
 
-const club: [u8] = embed "../examples/club.blt"
-const club_by_gregory: [u8] = embed "../examples/club.gregory.txt"
-
 test "the example's sheet under Gregory rules" {
-  expect sheet_for(club, :gregory).bytes == club_by_gregory
+  expect sheet_for(sample("club.blt"), :gregory) == sample("club.gregory.txt")
 }
 
 // Makes a file for one seat and five candidates.

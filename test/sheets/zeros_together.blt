@@ -1,0 +1,12 @@
+6 1
+9 1 0
+8 3 0
+4 5 2 3 0
+0
+"Ada"
+"Bo"
+"Cy"
+"Dee"
+"Eli"
+"Fay"
+"Chair"
