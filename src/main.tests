@@ -44,6 +44,14 @@ test "the officials choose the places, the rounding and the rule for ties" with 
   })
 }
 
+test "a file from Windows with every kind of mismark is counted" with scenarios {
+  with_tool(() => {
+    input = sample("mismarks.blt").replace("\n", "\r\n")
+    expect run_command("--method gregory --places 2 --rounding up -", input: input)
+      == CommandResult { stdout: sample("mismarks.txt") }
+  })
+}
+
 test "a wrong ballot file exits with 1, and prints no sheet" with scenarios {
   with_tool(() => {
     stderr = "tally: wrong.blt:2: expected a candidate's number from 1 to 2, but found \"3\"\n"

@@ -84,6 +84,22 @@ test "where a group would leave a seat empty, the count is as without --drop-zer
   })
 }
 
+test "candidates with no votes who are needed for the seats are tied" with scenarios {
+  with_tool(() => {
+    input = sample("zeros_needed_for_seats.blt")
+    ran = run_command("--method gregory --places 2 --drop-zeros -", input: input)
+    expect ran.exit_code == 3 and ran.stdout == sample("zeros_needed_for_seats.txt")
+  })
+}
+
+test "in a recount, the group is the newcomers with no votes" with scenarios {
+  with_tool(() => {
+    options = "--method gregory --places 2 --withdraw 7 --sitting 4 --drop-zeros"
+    expect run_command("{options} -", input: sample("zeros_in_recount.blt"))
+      == CommandResult { stdout: sample("zeros_in_recount.txt") }
+  })
+}
+
 test "a sitting member with no votes keeps the seat when a group goes" with scenarios {
   with_tool(() => {
     input = "6 2\n3 1 0\n3 3 0\n3 5 0\n0\n{six_names}\"Board\"\n"

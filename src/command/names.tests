@@ -41,6 +41,15 @@ test "a line whose quotes could be misread is refused, with its number" with sce
   })
 }
 
+test "a stray quote is refused with advice" with scenarios {
+  with_tool(() => {
+    input = "2 1\n2 1 0\n3 2 0\n0\n\"Ann\"\n\"The 12\" Party\"\n\"Club\"\n"
+    stderr = "tally: -:6: the name of candidate 2 has a stray quote: use single or curly quotes "
+      + "inside it, and put a space before any comment\n"
+    expect run_command("--method gregory -", input: input) == CommandResult { exit_code: 1, stderr }
+  })
+}
+
 test "a name that can't be seen, or told from another, is refused" with scenarios {
   with_tool(() => {
     start = "2 1\n3 1 0\n2 2 0\n0\n"
@@ -61,6 +70,13 @@ test "names that differ only in the kind or length of a space are refused" with 
     ran = run_command("--method gregory -", input: input)
     expect ran.exit_code == 1 and ran.stdout == ""
     expect ran.stderr.starts_with("tally: -:6: another candidate is also called ")
+  })
+}
+
+test "case follows Unicode's default rules, and not Turkish ones" with scenarios {
+  with_tool(() => {
+    expect run_command("--method meek --places 1 --lot 3,2,1 -", input: sample("turkish_names.blt"))
+      == CommandResult { stdout: sample("turkish_names.txt") }
   })
 }
 

@@ -97,6 +97,15 @@ test "a wrong list of candidates exits with 2, and names its option" with scenar
   })
 }
 
+test "a wrong --withdraw is reported before a wrong line of ballots" with scenarios {
+  with_tool(() => {
+    input = "2 1\n2 1 0\n3 7 0\n0\n\"Ada\"\n\"Bo\"\n\"Club\"\n"
+    stderr = "tally: --withdraw: expected a candidate's number from 1 to 2, but found \"3\"\n"
+    expect run_command("--method meek --withdraw 3 -", input: input)
+      == CommandResult { exit_code: 2, stderr }
+  })
+}
+
 test "a sitting member who has withdrawn is refused" with scenarios {
   with_tool(() => {
     stderr = "tally: --sitting: candidate 1 has withdrawn, and can't keep a seat\n"

@@ -1,6 +1,7 @@
 // Runs the command on ties, with a lot, a seed or neither.
 import server/scenarios { CommandResult, run_command }
 import ../main { with_tool }
+import ../testing/samples { sample }
 
 test "a tie that needs a lot exits with 3" with scenarios {
   with_tool(() => {
@@ -17,6 +18,22 @@ test "a lot or a seed breaks that tie" with scenarios {
     seeded = run_command("--method gregory --seed 4162 level.blt").stdout
     expect seeded.contains("Seed of the lot          \"4162\"\n")
     expect seeded.ends_with("Bo  in round 2\n")
+  })
+}
+
+test "--ties forward cites each round that narrows a tie, the earliest first" with scenarios {
+  with_tool(() => {
+    input = sample("ties_forward.blt")
+    expect run_command("--method gregory --places 1 --ties forward -", input: input)
+      == CommandResult { stdout: sample("ties_forward.txt") }
+  })
+}
+
+test "--ties lot goes straight to the lot that the seed gives" with scenarios {
+  with_tool(() => {
+    input = sample("seeded_lot.blt")
+    expect run_command("--method meek --rounding nearest --ties lot --seed 4162 -", input: input)
+      == CommandResult { stdout: sample("seeded_lot.txt") }
   })
 }
 
