@@ -1,175 +1,15 @@
 // Counts generated elections from the file's text to the printed sheet, and checks what's printed.
 import random
 import ./blt
-import ./model { Answer, Contest, Figures, names }
-import ./precision { Places, Precision, Rounding }
-import ./sheet
-import ./tabulate { Method, Rules, tabulate }
-import ./ties { TieBreaker, TieRule }
-
-const candidates = 5  // Those whom a voter may rank.
-
-// Small numbers make ties, and totals that just reach the quota, common.
-type Candidate = Size where it < candidates
-type Voters = Int where 1 <= it <= 9
-type Seats = Int where 1 <= it <= 5
-type Unranked = Size where it <= 2
-
-type Rank = Size where it < 6
-
-// Mismarks are kept apart from the marks, so that most papers still rank several candidates.
-data Line {
-  voters: Voters,
-  marks: List<Candidate>,
-  skip_at: Rank? = none,
-  overvote: Overvote? = none,
+import ./precision { Rounding }
+import ./tabulate { Method }
+import ./testing/drawn { close_election, lopsided_election, setup_dropping_zeros, two_step_tie }
+import ./testing/model { names }
+import ./testing/setup { Candidate, Line, Setup, Voters, candidates }
+import ./testing/sheet_reader {
+  candidate_named, figures, is_election, last_figure, losers_in, read_back,
 }
-
-data Overvote { at: Rank, first: Candidate, second: Candidate }
-
-// Returns the candidates who are marked at each rank.
-fn Line.ranks(self) -> List<List<Int>> {
-  var ranks: List<List<Int>> = @marks.map(mark => List.filled(1, Int(mark)))
-  if @skip_at is some(at) { ranks.insert(min(at, ranks.size), []) }
-  if @overvote is some(both) {
-    ranks.insert(min(both.at, ranks.size), [both.first, both.second])
-  }
-
-  ranks
-}
-
-fn Line.written(self) -> Text {
-  words = @ranks().map(rank => {
-    if rank.is_empty() { "-" } else { rank.map(mark => "{mark + 1}").join("=") }
-  })
-
-  "{@voters} {words.join(" ")} 0\n"
-}
-
-data Setup {
-  seats: Seats = 1,
-  withdrawn: Candidate? = none,
-  method: Method,
-  places: Places = 1,
-  rounding: Rounding = :down,
-  ties: TieRule,
-  lot_seed: u32 = 0,
-  has_lot: Bool = false,
-  members: List<Candidate> = [],
-  drop_zeros: Bool = false,
-  unranked: Unranked = 0,  // More candidates, since five leave little room for a group.
-}
-
-fn Setup.standing(self) -> List<Size> {
-  everyone: List<Size> = List.filled_by(candidates + @unranked, each => each)
-  everyone.filter(each => each != @withdrawn)
-}
-
-// The command refuses a sitting member who has withdrawn, and members who leave no vacancy.
-fn Setup.sitting(self) -> List<Size> {
-  var sitting = List<Size>()
-  for member in @members {
-    if member != @withdrawn and sitting.size < @seats - 1 { sitting.push_unique(member) }
-  }
-
-  sitting
-}
-
-// Returns the same count without sitting members.
-fn Setup.plain(self) -> Setup { Setup { ..self, members: [] } }
-
-fn Setup.lot(self) -> List<Size>? {
-  if not @has_lot { return none }
-  var lot = @standing(), rng = random.new(@lot_seed)
-  rng.shuffle(edit lot)
-  lot
-}
-
-// Returns one ranking for each valid ballot.
-fn Setup.ballots(self, lines: [Line]) -> List<List<Int>> {
-  lines.flat_map(line => {
-    ranking = model.read_paper(line.ranks(), @standing().map(each => Int(each))).ranking
-    List.filled(if ranking.is_empty() { 0 } else { line.voters }, ranking)
-  })
-}
-
-fn Setup.file(self, lines: [Line]) -> Text {
-  var file = "{candidates + @unranked} {@seats}\n"
-  if @withdrawn is some(candidate) { file += "-{candidate + 1}\n" }
-  for line in lines { file += line.written() }
-  quoted = names[..candidates + @unranked].char_list().map(name => "\"{name}\"\n")
-  file + "0\n{quoted.join("")}\"Title\""
-}
-
-fn Setup.printed_sheet(self, lines: [Line]) -> Text { @sheet_for(@file(lines)) }
-
-fn Setup.sheet_for(self, file: Str) -> Text {
-  election = blt.parse(file)
-  precision = Precision { places: @places, rounding: @rounding }
-  breaker = TieBreaker { rule: @ties, lot: @lot() }
-  rules = Rules {
-    method: @method,
-    precision,
-    breaker,
-    sitting: Set.of(@sitting()),
-    drop_zeros: @drop_zeros,
-  }
-
-  sheet.write(election, rules, tabulate(election, rules))
-}
-
-// Returns the figures on a line, in units.
-fn figures(line: Str) -> List<Int> {
-  line.words().filter_map(word => word.replace(".", "").to_int())
-}
-
-fn last_figure(line: Str) -> Int { figures(line).last() else panic("no figure") }
-
-fn candidate_named(line: Str) -> Int { names.find(line.trim()[0]) else panic("no name") }
-
-fn read_back(text: Str) -> Answer {
-  var answer = Answer {}, quota = 0
-  for block in text.split_text("\n\n") {
-    lines = block.lines()
-    if block.starts_with("Round") {
-      quota = last_figure(lines[lines.size - 1])
-      for line in lines[..lines.size - 1] { answer.transfers.push(line.trim()) }
-    }
-
-    if block.starts_with("Elected") { answer.winners = lines[1..].map(candidate_named).sorted() }
-    if block.starts_with("WARNING") { answer.warning = block }
-    if block.starts_with("  Candidate") {
-      var votes = List.filled(names.size, 0)
-      for line in lines[1..lines.size - 3] { votes[candidate_named(line)] = last_figure(line) }
-      exhausted = last_figure(lines[lines.size - 3])
-      answer.rounds.push(Figures {
-        quota,
-        votes,
-        exhausted,
-        lost: last_figure(lines[lines.size - 2]),
-      })
-    } else if block.starts_with("  ") or block.starts_with("NO RESULT") {
-      for line in lines { answer.reasons.push((answer.rounds.size, line.trim())) }
-    }
-  }
-
-  answer
-}
-
-fn Setup.modeled(self, lines: [Line]) -> Answer {
-  model.count(Contest {
-    ballots: @ballots(lines),
-    standing: @standing().map(each => Int(each)),
-    sitting: @sitting().map(each => Int(each)),
-    lot: @lot()?.map(each => Int(each)),
-    seats: @seats,
-    is_meek: @method == :meek,
-    one_vote: 10.pow(@places),
-    rounding: @rounding.name,
-    ties: @ties.name,
-    drop_zeros: @drop_zeros,
-  })
-}
+import ./ties { TieRule }
 
 test "every printed figure, reason, winner and warning matches a plain model" (
   setup: Setup,
@@ -229,17 +69,6 @@ test "a tie that takes two earlier rounds to break gives the figures of each" {
   printed = read_back(setup.printed_sheet(lines))
   expect printed == setup.modeled(lines)
   expect printed.reasons.count(((round, line)) => round == 3 and line.starts_with("In round")) == 2
-}
-
-fn is_election(line: Str) -> Bool {
-  line.contains("is elected") or line.contains("keeps the seat")
-}
-
-// Returns those whom this line eliminates.
-fn losers_in(line: Str) -> List<Int> {
-  if line.contains("is eliminated") { return [candidate_named(line)] }
-  group = line.strip_suffix(" have no votes, and are eliminated together.") else return []
-  group.words().filter(word => word != "and").map(candidate_named)
 }
 
 test "each table's changes and statuses, and the result, follow from the rest of the sheet" (
@@ -397,13 +226,6 @@ test "withdrawing candidates from outside the file reads it as if it had withdra
   expect blt.parse(setup.file(lines), also) == expected
 }
 
-// Returns a close election, in which many have equal votes.
-fn close_election(edit rng: random.Rng) -> List<Line> {
-  List.filled_by(4 + rng.below(14), _ => {
-    Line { voters: 1, marks: List.filled_by(1 + rng.below(3), _ => rng.below(candidates)) }
-  })
-}
-
 // The test checks that each of a recount's own turns came up.
 test "close recounts are decided and explained as the model does" {
   (method, ties, has_lot) = (each(Method.all), each(TieRule.all), each(true, false))
@@ -495,30 +317,6 @@ test "a recount keeps those promises in close elections, where ties and rounding
   expect overruled > 0
 }
 
-// Returns an election in which some candidates are likely to be nobody's first preference.
-fn lopsided_election(edit rng: random.Rng) -> List<Line> {
-  favorites: List<Candidate> = List.filled_by(3 + rng.below(6), _ => rng.below(candidates))
-  List.filled_by(2 + rng.below(10), _ => {
-    var marks: List<Candidate> = List.filled_by(1 + rng.below(4), _ => rng.below(candidates))
-    marks[0] = favorites[rng.below(favorites.size)]
-    Line { voters: 1 + rng.below(9), marks }
-  })
-}
-
-fn setup_dropping_zeros(edit rng: random.Rng, method: Method) -> Setup {
-  Setup {
-    seats: 1 + rng.below(4),
-    method,
-    rounding: Rounding.all[rng.below(3)],
-    ties: TieRule.all[rng.below(3)],
-    lot_seed: u32(rng.below(1000)),
-    has_lot: rng.below(2) == 0,
-    members: List.filled_by(rng.below(3), _ => rng.below(candidates)),
-    drop_zeros: true,
-    unranked: rng.below(3),
-  }
-}
-
 // The test checks that groups came up, and so did zeros who were needed for the seats.
 test "groups with no votes are eliminated and explained as the model does" {
   method = each(Method.all)
@@ -594,16 +392,6 @@ fn with_awkward_name(printed: Str, plain: Str, awkward: Str) -> Text {
 
   expected + rest
 }
-
-// An earlier round leaves two of three still tied, which drawn elections hardly ever do.
-const two_step_tie: List<Line> = [
-  Line { voters: 3, marks: [0] },
-  Line { voters: 4, marks: [1] },
-  Line { voters: 5, marks: [2] },
-  Line { voters: 1, marks: [3, 0] },
-  Line { voters: 1, marks: [3, 1] },
-  Line { voters: 1, marks: [4, 0] },
-]
 
 // The test checks that each kind of list came up.
 test "a name with a comma or an and quotes every list that it's in, and changes nothing else" {
