@@ -3,9 +3,12 @@ import random
 import ./blt
 import ./precision { Rounding }
 import ./tabulate { Method }
-import ./testing/drawn { close_election, lopsided_election, setup_dropping_zeros, two_step_tie }
+import ./testing/drawn {
+  close_election, close_setup, each_way_to_count, lopsided_election, setup_dropping_zeros,
+  two_step_tie,
+}
 import ./testing/model { names }
-import ./testing/setup { Candidate, Line, Setup, Voters, candidates }
+import ./testing/setup { Candidate, Line, Setup, candidates }
 import ./testing/sheet_reader {
   candidate_named, figures, is_election, last_figure, losers_in, read_back,
 }
@@ -32,39 +35,23 @@ test "every printed figure, reason, winner and warning matches a plain model" (
 
 // These elections are made close, and the test checks that each way of ending a tie came up.
 test "the ties of close elections are broken and explained as the model does" {
-  (method, ties, has_lot) = (each(Method.all), each(TieRule.all), each(true, false))
+  way = each_way_to_count()
   var rng = random.new(1), sheets = List<Text>()
   for lot_seed in 0..150 {
-    lines = List.filled_by(6 + rng.below(12), _ => {
-      Line { voters: 1, marks: List.filled_by(3, _ => rng.below(candidates)) }
-    })
-
-    setup = Setup {
-      seats: 1 + rng.below(3),
-      method,
-      rounding: Rounding.all[rng.below(3)],
-      ties,
-      lot_seed: u32(lot_seed),
-      has_lot,
-    }
-
+    lines = close_election(edit rng, fewest_papers: 6, fewest_marks: 3)
+    setup = close_setup(edit rng, way, seats: (1, 3), lot_seed: lot_seed)
     printed = setup.printed_sheet(lines)
     expect read_back(printed) == setup.modeled(lines)
     sheets.push(printed)
   }
 
-  expect sheets.any(text => text.contains(if has_lot { "By lot among" } else { "NO RESULT" }))
-  expect sheets.any(text => text.contains("The fewest: ")) == (ties != :lot)
+  expect sheets.any(text => text.contains(if way.has_lot { "By lot among" } else { "NO RESULT" }))
+  expect sheets.any(text => text.contains("The fewest: ")) == (way.ties != :lot)
 }
 
-// D's and E's ballots bring A, B and C level. Each rule needs both earlier rounds for one of these.
 test "a tie that takes two earlier rounds to break gives the figures of each" {
-  (ties, papers): (TieRule, List<(Voters, List<Candidate>)>) = each(
-    (:backward, [(3, [0]), (4, [1]), (5, [2]), (1, [3, 0]), (1, [3, 1]), (1, [4, 0])]),
-    (:forward, [(4, [0]), (4, [1]), (5, [2]), (1, [3, 0]), (1, [3]), (1, [4, 1])]),
-  )
-
-  lines = papers.map(((voters, marks)) => Line { voters, marks })
+  ties = each(TieRule.backward, TieRule.forward)
+  lines = two_step_tie(ties)
   setup = Setup { method: each(Method.all), ties }
   printed = read_back(setup.printed_sheet(lines))
   expect printed == setup.modeled(lines)
@@ -228,17 +215,12 @@ test "withdrawing candidates from outside the file reads it as if it had withdra
 
 // The test checks that each of a recount's own turns came up.
 test "close recounts are decided and explained as the model does" {
-  (method, ties, has_lot) = (each(Method.all), each(TieRule.all), each(true, false))
+  way = each_way_to_count()
   var rng = random.new(2), sheets = List<Text>()
   for lot_seed in 0..300 {
     lines = close_election(edit rng)
     setup = Setup {
-      seats: 2 + rng.below(4),
-      method,
-      rounding: Rounding.all[rng.below(3)],
-      ties,
-      lot_seed: u32(lot_seed),
-      has_lot,
+      ..close_setup(edit rng, way, seats: (2, 5), lot_seed: lot_seed),
       members: List.filled_by(1 + rng.below(5), _ => rng.below(candidates)),
     }
 
@@ -252,7 +234,7 @@ test "close recounts are decided and explained as the model does" {
   }
 
   // Equal newcomers had a quota, and outnumbered the vacancies.
-  expect not has_lot or sheets.any(text => {
+  expect not way.has_lot or sheets.any(text => {
     lines = text.lines()
     lines[1..].find_where(line => line.contains("By lot")) is some(at)
       and lines[at + 2].contains("reached the quota")
@@ -298,19 +280,10 @@ test "a recount unseats nobody, and changes no result that unseats nobody" (
 }
 
 test "a recount keeps those promises in close elections, where ties and rounding decide" {
-  (method, ties, has_lot) = (each(Method.all), each(TieRule.all), each(true, false))
+  way = each_way_to_count()
   var rng = random.new(3), overruled = 0
   for lot_seed in 0..40 {
-    rounding = Rounding.all[rng.below(3)]
-    setup = Setup {
-      seats: 2 + rng.below(3),
-      method,
-      rounding,
-      ties,
-      lot_seed: u32(lot_seed),
-      has_lot,
-    }
-
+    setup = close_setup(edit rng, way, seats: (2, 4), lot_seed: lot_seed)
     overruled += check_every_recount(setup, close_election(edit rng))
   }
 
@@ -399,7 +372,8 @@ test "a name with a comma or an and quotes every list that it's in, and changes 
   var rng = random.new(7), quoted = Set<Text>()
   for _ in 0..500 {
     setup = setup_dropping_zeros(edit rng, method)
-    lines = [close_election(edit rng), lopsided_election(edit rng), two_step_tie][rng.below(3)]
+    elections = [close_election(edit rng), lopsided_election(edit rng), two_step_tie(:backward)]
+    lines = elections[rng.below(3)]
     file = setup.file(lines).replace("\n\"", "\n\"@")
     plain = "@{Char(names[rng.below(candidates)])}"
     printed = setup.sheet_for(file.replace(plain, plain + ending))
