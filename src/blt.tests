@@ -281,15 +281,15 @@ fn is_direction_mark(char: Char) -> Bool {
   char is '\u{61c}' | '\u{200e}' | '\u{200f}' | '\u{202a}'..='\u{202e}' | '\u{2066}'..='\u{2069}'
 }
 
-fn file_with(first: Str, second: Str, title: Str = "Club") -> Text {
+fn file_with_names(first: Str, second: Str, title: Str = "Club") -> Text {
   "2 1\n1 1 0\n0\n\"{first}\"\n\"{second}\"\n\"{title}\""
 }
 
 test "a name or a title with only invisible characters and white space is blank" {
   for char in invisible_chars() {
     for blank in ["{char}", " {char}\u{a0}\t\u{200d} "] {
-      expect refusal(file_with("Ada", blank)) == "5: the name of candidate 2 is blank"
-      expect refusal(file_with("Ada", "Bo", blank)) == "6: the election's title is blank"
+      expect refusal(file_with_names("Ada", blank)) == "5: the name of candidate 2 is blank"
+      expect refusal(file_with_names("Ada", "Bo", blank)) == "6: the election's title is blank"
     }
   }
 }
@@ -298,8 +298,8 @@ test "names that differ only by invisible characters and case are the same" {
   (before, after) = each(("", "Zoé"), ("", " ZOÉ"), ("z", "oé"), ("Zoe", "\u{301}"), ("Zoé ", ""))
   for char in invisible_chars().filter(char => not is_direction_mark(char)) {
     name = "{before}{char}{after}"
-    expect refusal(file_with("Zoé", name)) == "5: another candidate is also called \"{name}\""
-    expect refusal(file_with(name, "Zoé")) == "5: another candidate is also called \"Zoé\""
+    expect refusal(file_with_names("Zoé", name)) == "5: another candidate is also called \"{name}\""
+    expect refusal(file_with_names(name, "Zoé")) == "5: another candidate is also called \"Zoé\""
   }
 }
 
@@ -341,7 +341,7 @@ test "however names are written, they're refused just when they read the same" (
 test "a visible name keeps its invisible characters, but may not have a direction mark" {
   for char in invisible_chars() {
     name = "{char}Zo{char}é{char}"
-    file = file_with(name, "Zoe", name)
+    file = file_with_names(name, "Zoe", name)
     if is_direction_mark(char) {
       expect refusal(file) == "4: the name of candidate 1 has a control character"
     } else {

@@ -1,19 +1,6 @@
-import ./ballots { Bundle }
-import ./precision { Rounding }
-import ./ties { TieBreaker }
+import ./testing/by_hand { Counter }
 
-// Counts ballots for five candidates, to two decimal places.
-fn counted(
-  seats: Size,
-  papers: List<(Size, List<Candidate>)>,
-  rounding: Rounding = :down,
-) -> Count {
-  ballots = Ballots.of(papers.map(((size, ranking)) => Bundle { ranking, size }))
-  breaker = TieBreaker { rule: :backward, lot: [0, 1, 2, 3, 4] }
-  var count = Count.new(ballots.total * 100, seats, List.filled(5, Status.continuing), breaker)
-  run(edit count, ballots, Precision { places: 2, rounding })
-  count
-}
+const counter = Counter { method: :gregory, candidates: 5 }
 
 // The quota is 8. Candidate 0 passes on 4/12 of each ballot, which elects candidate 1.
 const two_surpluses: List<(Size, List<Candidate>)> = [
@@ -26,7 +13,7 @@ const two_surpluses: List<(Size, List<Candidate>)> = [
 ]
 
 test "a count that was worked out by hand" {
-  count = counted(3, two_surpluses)
+  count = counter.count(3, two_surpluses)
   expect count.rounds.all(round => round.quota == 800)
   expect count.rounds.map(round => round.tally) == [
     Tally { votes: [1200, 700, 500, 400, 200] },
@@ -44,21 +31,21 @@ test "a ballot that has already been reduced is reduced from its own value" {
     Revaluation { ballots: 9, before: 33, after: 6 },
   ]
 
-  expect counted(3, two_surpluses).rounds[2].transfer
+  expect counter.count(3, two_surpluses).rounds[2].transfer
     == :surplus(Surplus { winner: 1, amount: 197, held: 997, revaluations })
 }
 
 test "rounding up shows as a negative loss" {
-  expect counted(3, two_surpluses, :up).rounds[1].tally
+  expect counter.count(3, two_surpluses, :up).rounds[1].tally
     == Tally { votes: [800, 1006, 500, 400, 200], exhausted: 102, lost: -8 }
 }
 
 test "the largest surplus goes first, and passes over other winners" {
-  count = counted(3, [(8, [0, 2]), (12, [1, 0, 3]), (1, [2]), (1, [4])])
+  count = counter.count(3, [(8, [0, 2]), (12, [1, 0, 3]), (1, [2]), (1, [4])])
   expect count.rounds[1].tally == Tally { votes: [800, 600, 100, 600, 100] }
 }
 
 test "a winner with exactly a quota has nothing to pass on" {
-  count = counted(2, [(4, [0, 1]), (3, [1]), (2, [2])])
+  count = counter.count(2, [(4, [0, 1]), (3, [1]), (2, [2])])
   expect count.rounds[1].transfer == :elimination([4])
 }

@@ -4,10 +4,15 @@ import ./tabulate { Method, tabulate }
 import ./testing/samples { sample }
 import ./ties { TieBreaker }
 
-fn sheet_for(file: [u8], method: Method, lot: List<Candidate>? = none) -> Text {
+fn sheet_for(
+  file: [u8],
+  method: Method,
+  lot: List<Candidate>? = none,
+  precision: Precision? = none,
+) -> Text {
   election = blt.parse(file)
   breaker = TieBreaker { rule: :backward, lot }
-  rules = Rules { method, precision: method.usual_precision, breaker }
+  rules = Rules { method, precision: precision else method.usual_precision, breaker }
   write(election, rules, tabulate(election, rules))
 }
 
@@ -16,12 +21,12 @@ test "the example's sheet under Gregory rules" {
 }
 
 // Makes a file for one seat and five candidates.
-fn file_with(lines: Str) -> Text {
+fn file_with_ballots(lines: Str) -> Text {
   "5 1\n{lines}\n0\n\"Ada\"\n\"Bo\"\n\"Cy\"\n\"Dee\"\n\"Eli\"\n\"Club\""
 }
 
 // Eli's ballot brings Ada level with Bo and Cy, who have been level all along.
-const three_way_tie = file_with("2 1 0\n3 2 0\n3 3 0\n4 4 0\n1 5 1 0")
+const three_way_tie = file_with_ballots("2 1 0\n3 2 0\n3 3 0\n4 4 0\n1 5 1 0")
 
 test "a tie's reason gives the earlier round and its figures" {
   expect sheet_for(three_way_tie, :gregory).contains("""
@@ -65,13 +70,11 @@ test "a sheet ends with the warning exactly when it has too few places, by eithe
 
   // These are the fewest and the most valid ballots that need that many places.
   valid = each(if needed == 1 { 1 } else { 10.pow(needed - 1) + 1 }, 10.pow(needed))
-  election = blt.parse("3 {seats}\n{valid} 1 2 0\n0\n\"Ada\"\n\"Bo\"\n\"Cy\"\n\"Club\"")
+  file = "3 {seats}\n{valid} 1 2 0\n0\n\"Ada\"\n\"Bo\"\n\"Cy\"\n\"Club\""
   warning = "\nWARNING: rounding may have changed the result. "
     + "A {title} count of {valid} valid ballots needs --places {needed} or more.\n"
   for places in 1..=9 {
-    breaker = TieBreaker { rule: :backward, lot: [0, 1, 2] }
-    rules = Rules { method, precision: Precision { places, rounding }, breaker }
-    text = write(election, rules, tabulate(election, rules))
+    text = sheet_for(file, method, lot: [0, 1, 2], precision: Precision { places, rounding })
     result = text.cut_text("\nElected\n").1?.cut_text(last_winner).1
     expect result?.cut('\n').1
       == if places < needed and (method == :meek or seats == 2) { warning } else { "" }
@@ -79,10 +82,8 @@ test "a sheet ends with the warning exactly when it has too few places, by eithe
 }
 
 test "the warning follows the seats that couldn't be filled" {
-  election = blt.parse("1 2\n11 1 0\n0\n\"Ada\"\n\"Club\"")
-  breaker = TieBreaker { rule: :backward, lot: none }
-  rules = Rules { method: :meek, precision: Precision { places: 1, rounding: :up }, breaker }
-  expect write(election, rules, tabulate(election, rules))
+  precision = Precision { places: 1, rounding: :up }
+  expect sheet_for("1 2\n11 1 0\n0\n\"Ada\"\n\"Club\"", :meek, precision: precision)
     .contains("\nToo few candidates stood to fill 1 more seat.\n\nWARNING: ")
 }
 
@@ -134,6 +135,6 @@ test "a list is quoted just when one of its names has a comma, or an and between
 
 test "the withdrawn are quoted as any list is, but not if there's just one" {
   (withdrawn, row) = each(("-1", "Lee, Ann"), ("-1 -2", "\"Lee, Ann\" and \"Bo\""))
-  file = file_with("{withdrawn}\n1 3 0").replace("Ada", "Lee, Ann")
+  file = file_with_ballots("{withdrawn}\n1 3 0").replace("Ada", "Lee, Ann")
   expect sheet_for(file, :gregory).contains("Withdrawn       {row}\n")
 }
