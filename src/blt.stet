@@ -2,9 +2,9 @@
 import unicode
 import ./ballots { max_ballots }
 import ./election { Election, Seats }
-import ./invisible { looks_blank, without_invisible }
 import ./marks { Candidate, Mark, read_marks }
 import ./papers { Papers }
+import ./printable { why_unprintable, without_invisible }
 
 // Why a file was refused. There's no line if the fault is in the file as a whole.
 pub data Problem { line: Int?, message: Text }
@@ -180,13 +180,7 @@ fn Reader.read_quoted(edit self, expected: Str) -> Text {
   (quoted, comment) = split_quoted(line) else fail @wrong_quotes(line, expected)
   @check_comment(comment)
   text = unicode.trim(quoted)
-  if looks_blank(text) { fail @problem("{expected} is blank") }
-
-  // Such a character could make the count sheet show something that it doesn't say.
-  if text.char_list().any(char => char.is_unsafe_to_print()) {
-    fail @problem("{expected} has a control character")
-  }
-
+  if why_unprintable(text) is some(reason) { fail @problem("{expected} {reason.complaint}") }
   if has_two_items(text) { fail @two_items(expected) }
   text
 }

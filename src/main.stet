@@ -7,10 +7,10 @@ import system
 import ./blt
 import ./candidate_list
 import ./election { Election }
-import ./invisible { looks_blank }
 import ./lot
 import ./marks { Candidate }
 import ./precision { Places, Precision, Rounding }
+import ./printable { why_unprintable }
 import ./sheet
 import ./sitting
 import ./tabulate { Method, Rules, tabulate }
@@ -30,11 +30,7 @@ data Options {
   sitting: Text?,  // recount for the vacancies, while these members keep their seats, as in 2,3
 } where lot is none or seed is none, "give --lot or --seed, but not both"
 
-type Seed = Text where is_plain_line(it), "must be one line of text, and not blank"
-
-fn is_plain_line(text: Str) -> Bool {
-  not looks_blank(text) and not text.char_list().any(char => char.is_unsafe_to_print())
-}
+type Seed = Text where why_unprintable(it) is none, "must be one line of text, and not blank"
 
 Options is cli.Cli {
   file as "FILE",

@@ -2,8 +2,8 @@
 import unicode
 import ./count { Count, Decision, Status }
 import ./election { Election }
-import ./invisible { without_invisible }
 import ./marks { Candidate, Flaw }
+import ./printable { without_invisible }
 import ./round { Settling, Surplus, Tally }
 import ./tabulate { Outcome, Rules, first_statuses }
 import ./ties { Extreme, Tie }
