@@ -1,6 +1,7 @@
 // Reads a ballot file in the BLT format, which README.md describes.
 import unicode
 import ./ballots { max_ballots }
+import ./candidate_number
 import ./election { Election, Seats }
 import ./marks { Candidate, Mark, read_marks }
 import ./papers { Papers }
@@ -106,8 +107,8 @@ fn positive_number(word: Str) -> Size? {
 }
 
 fn Reader.candidate(self, word: Str, candidates: Size) -> Candidate {
-  if positive_number(word) is some(number) and number <= candidates { return number - 1 }
-  fail @problem("expected a candidate's number from 1 to {candidates}, but found \"{word}\"")
+  candidate_number.parse(word, candidates)
+    else fail @problem(candidate_number.refusal(word, candidates))
 }
 
 fn Reader.read_withdrawals(edit self, candidates: Size) -> Set<Candidate> {

@@ -1,4 +1,5 @@
 // Reads the candidates that an option lists by their numbers, as in "3,1,2".
+import ./candidate_number
 import ./marks { Candidate }
 
 pub data BadList { message: Text }
@@ -10,18 +11,14 @@ pub fn parse(text: Str, candidates: Size) -> List<Candidate> {
 
   var listed = List<Candidate>()
   for word in text.split(',') {
-    number = word.trim().parse_digits(10) else fail not_a_candidate(word, candidates)
-    if not (1 <= number <= candidates) { fail not_a_candidate(word, candidates) }
-    if listed.has(number - 1) {
-      fail BadList { message: "candidate {number} is listed twice" }
+    candidate = candidate_number.parse(word.trim(), candidates)
+      else fail BadList { message: candidate_number.refusal(word, candidates) }
+    if listed.has(candidate) {
+      fail BadList { message: "candidate {candidate + 1} is listed twice" }
     }
 
-    listed.push(number - 1)
+    listed.push(candidate)
   }
 
   listed
-}
-
-fn not_a_candidate(word: Str, candidates: Size) -> BadList {
-  BadList { message: "expected a candidate's number from 1 to {candidates}, but found \"{word}\"" }
 }
