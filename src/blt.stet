@@ -1,11 +1,10 @@
 // Reads a ballot file in the BLT format, which README.md describes.
-import unicode
 import ./ballots { max_ballots }
 import ./candidate_number
 import ./election { Election, Seats }
 import ./marks { Candidate, Mark, read_marks }
+import ./names { BadName, is_legible }
 import ./papers { Papers }
-import ./printable { why_unprintable, without_invisible }
 
 // Why a file was refused. There's no line if the fault is in the file as a whole.
 pub data Problem { line: Int?, message: Text }
@@ -22,7 +21,7 @@ pub fn parse(input: [u8], also_withdrawn: [Candidate] = []) -> Election {
   withdrawn.extend(also_withdrawn)
   papers = reader.read_papers(candidates, withdrawn)
   names = reader.read_names(candidates)
-  title = reader.read_quoted("the election's title")
+  title = reader.read_name("the election's title")
   if reader.peek() is not none {
     fail reader.problem("nothing may follow the election's title")
   }
@@ -41,13 +40,6 @@ pub fn number_of_candidates(input: [u8]) -> Size {
   reader.read_header().0
 }
 
-// It's one item, and a reader of the sheet can see it.
-spec fn is_legible(text: Str) -> Bool {
-  not has_two_items(text) and any char in text.char_list() {
-    not char.is_space() and not unicode.is_default_ignorable(char)
-  }
-}
-
 type Reader {
   lines: List<Str>,
   next: Size = 0,        // The index of the first line that hasn't been read.
@@ -61,12 +53,12 @@ fn Reader.new(input: [u8]) -> Reader {
 
 fn Reader.problem(self, message: Str) -> Problem { Problem { line: @line_number, message } }
 
-// Returns the next line that isn't blank or a comment, and leaves it to be read. A line that begins
-// with a quote keeps its comment, since only `read_quoted` can tell where that begins.
+// Returns the next line that isn't blank or a comment, and leaves it to be read. Its comment is cut
+// off, unless that has to be left to `read_name`.
 fn Reader.peek(edit self) -> Text? {
   while @lines.get(@next)?.trim() is some(line) {
     @line_number = @next + 1
-    if line.starts_with("\"") { return line }
+    if names.is_quoted(line) { return line }
     end = line.find_or_end('#')
     @check_comment(line[end..])
     if end > 0 { return line[..end].trim() }
@@ -156,89 +148,27 @@ fn Reader.read_names(edit self, candidates: Size) -> List<Text> {
     every name in result { is_legible(name) }
   }
 
-  var names = List<Text>(), keys = Set<Text>()
+  var found = List<Text>(), keys = Set<Text>()
   for number in 1..=candidates {
-    name = @read_quoted("the name of candidate {number}")
-    key = comparison_key(name)
+    name = @read_name("the name of candidate {number}")
+    key = names.comparison_key(name)
     if keys.has(key) { fail @problem("another candidate is also called \"{name}\"") }
     keys.add(key)
-    names.push(name)
+    found.push(name)
   }
 
-  names
+  found
 }
 
-// Invisible characters go first, since one may be in the middle of a run of spaces.
-fn comparison_key(name: Str) -> Text {
-  visible = without_invisible(name)
-  unicode.name_key(unicode.words(visible).join(" "))
-}
-
-fn Reader.read_quoted(edit self, expected: Str) -> Text {
+fn Reader.read_name(edit self, expected: Str) -> Text {
   claim if succeeds { is_legible(result) }
 
   line = @read_line(expected)
-  (quoted, comment) = split_quoted(line) else fail @wrong_quotes(line, expected)
-  @check_comment(comment)
-  text = unicode.trim(quoted)
-  if why_unprintable(text) is some(reason) { fail @problem("{expected} {reason.complaint}") }
-  if has_two_items(text) { fail @two_items(expected) }
-  text
-}
-
-// Returns what's between a line's outer quotes, and its comment, or none if it breaks the rule.
-fn split_quoted(line: Str) -> (Str, Str)? {
-  rest = try line.strip_prefix("\"")
-  end = try find_closing_quote(rest)
-  (gap, comment) = unicode.split_prefix_where(rest[end + 1..], char => char.is_space())
-  if not comment.is_empty() and not comment.starts_with("#") { return none }
-
-  // In "Ann "#1" Lee", what looks like a comment may be the rest of the name.
-  if gap.is_empty() and comment.has('"') { return none }
-  (rest[..end], comment)
-}
-
-// Takes what follows the opening quote, and passes over any nicknames.
-fn find_closing_quote(text: Str) -> Size? {
-  var is_in_nickname = false
-  for at, byte in text.bytes {
-    if byte != '"' { continue }
-    if not is_in_nickname and not starts_with_letter_or_digit(text[at + 1..]) { return at }
-    is_in_nickname = not is_in_nickname
+  {
+    (quoted, comment) = names.split_line(line)
+    @check_comment(comment)
+    names.parse(quoted)
+  } catch BadName(fault) {
+    fail @problem(fault.message(expected))
   }
-
-  none
-}
-
-fn starts_with_letter_or_digit(text: Str) -> Bool {
-  text.bytes.decode_char(0) is some((char, _))
-    and (unicode.is_letter(char) or unicode.is_digit(char))
-}
-
-// Chooses the message for a line that `split_quoted` can't read.
-fn Reader.wrong_quotes(self, line: Str, expected: Str) -> Problem {
-  if not line.starts_with("\"") or line.count("\"") <= 2 {
-    return @problem("expected {expected}, in double quotes")
-  }
-
-  if has_two_items(line[1..]) { return @two_items(expected) }
-  @problem(
-    "{expected} has a stray quote: use single or curly quotes inside it, "
-      + "and put a space before any comment"
-  )
-}
-
-fn Reader.two_items(self, expected: Str) -> Problem {
-  @problem(
-    "{expected} looks like two quoted items: give each its own line, "
-      + `or write a party as in "Ann A (Green)"`
-  )
-}
-
-// Takes text from after a line's opening quote. Two quotes with only spaces between them end one
-// item and begin another.
-fn has_two_items(text: Str) -> Bool {
-  parts = text.split('"').list()
-  parts.size > 2
-    and parts[1..parts.size - 1].any(gap => not gap.is_empty() and unicode.trim(gap).is_empty())
 }
