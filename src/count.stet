@@ -23,31 +23,36 @@ pub table Action      | status: Status? | description: Str {
 // The round is the one whose figures led to the decision. A group has one for each of its members.
 pub data Decision { round: Size, action: Action, choice: Choice }
 
+// What a count's decisions depend on, besides the votes. It's fixed before the first round.
+pub data Terms {
+  seats: Size,
+  sitting: Set<Candidate>,  // They keep their seats, and the others are newcomers.
+  drop_zeros: Bool,         // Whether newcomers with no votes are eliminated together.
+  breaker: TieBreaker,
+}
+
 pub type Count {
   pub readonly total: Int,  // The valid ballots, in units.
-  pub readonly seats: Size,
-  pub readonly seats_to_fill: Int,       // Fewer than the seats only if too few candidates stand.
-  pub readonly sitting: Set<Candidate>,  // They keep their seats, and the others are newcomers.
-  pub readonly drop_zeros: Bool,         // Whether newcomers with no votes are eliminated together.
+  pub readonly terms: Terms,
+  pub readonly seats_to_fill: Int,  // Fewer than the seats only if too few candidates stand.
   pub readonly statuses: List<Status>,
   pub readonly rounds: List<Round> = [],
   pub readonly decisions: List<Decision> = [],
-  pub readonly breaker: TieBreaker,
   pub readonly first_statuses: ProofOnly<List<Status>>,
 }
   claim every round in @rounds { round.tally.accounts_for(@total) }
   // There are never too many winners, and always enough candidates left to fill the seats.
   claim how_many(@statuses, :elected) <= @seats_to_fill
   claim @seats_to_fill
-    == min(@seats, how_many(@statuses, :elected) + how_many(@statuses, :continuing))
+    == min(@terms.seats, how_many(@statuses, :elected) + how_many(@statuses, :continuing))
   // A sitting member is never out, and the newcomers never take a seat that's kept for one.
-  claim are_in_the_count(@sitting, @statuses)
-  claim vacancies_left(@statuses, @seats, @sitting) >= 0
+  claim are_in_the_count(@terms.sitting, @statuses)
+  claim vacancies_left(@statuses, @terms) >= 0
   // Everyone who's left is a sitting member or a newcomer.
   claim how_many(@statuses, :elected) + how_many(@statuses, :continuing)
-    == @sitting.size
-      + newcomers(@statuses, :elected, @sitting).size
-      + newcomers(@statuses, :continuing, @sitting).size
+    == @terms.sitting.size
+      + newcomers(@statuses, :elected, @terms.sitting).size
+      + newcomers(@statuses, :continuing, @terms.sitting).size
   // Only a recorded decision changes a status, and each was right when it was made.
   claim @statuses == statuses_after(@first_statuses, @decisions)
   claim every at, decision in @decisions {
@@ -55,10 +60,7 @@ pub type Count {
       and is_justified(
         decision,
         statuses_after(@first_statuses, @decisions[..at]),
-        @seats,
-        @sitting,
-        @drop_zeros,
-        @breaker,
+        @terms,
         @rounds[..decision.round + 1],
       )
   }
@@ -68,7 +70,7 @@ pub type Count {
   }
   // No newcomer wins without having held a quota, unless nobody is left who could take their seat.
   claim every candidate, status in @statuses {
-    if status == :elected and not @sitting.has(candidate) {
+    if status == :elected and not @terms.sitting.has(candidate) {
       (any round in @rounds { votes_of(round.tally.votes, candidate) >= round.quota })
         or how_many(@statuses, :elected) + how_many(@statuses, :continuing) == @seats_to_fill
     }
@@ -77,7 +79,7 @@ pub type Count {
   // for.
   claim every decision in @decisions {
     if decision.action == :eliminate_together {
-      @drop_zeros
+      @terms.drop_zeros
         and @rounds.get(decision.round) is some(round)
         and votes_of(round.tally.votes, decision.choice.candidate) == 0
     }
@@ -87,44 +89,29 @@ pub fn how_many(statuses: [Status], wanted: Status) -> Int {
   statuses.count(status => status == wanted)
 }
 
-pub fn Count.new(
-  total: Int,
-  seats: Size,
-  take statuses: List<Status>,
-  breaker: TieBreaker,
-  take sitting: Set<Candidate> = Set(),
-  drop_zeros: Bool = false,
-) -> Count {
+pub fn Count.new(total: Int, take statuses: List<Status>, take terms: Terms) -> Count {
   require not statuses.has(:elected)
-  require sitting.size <= seats, sitting.all(member => statuses.get(member) == :continuing)
+  require terms.sitting.size <= terms.seats
+  require terms.sitting.all(member => statuses.get(member) == :continuing)
 
-  proof decision_rules.members_are_counted(statuses, sitting)
-  seats_to_fill = min(seats, how_many(statuses, :continuing))
-  Count {
-    total,
-    seats,
-    seats_to_fill,
-    sitting,
-    drop_zeros,
-    first_statuses: proof_only(statuses),
-    statuses,
-    breaker,
-  }
+  proof decision_rules.members_are_counted(statuses, terms.sitting)
+  seats_to_fill = min(terms.seats, how_many(statuses, :continuing))
+  Count { total, terms, seats_to_fill, first_statuses: proof_only(statuses), statuses }
 }
 
 pub fn Count.seats_left(self) -> Int { @seats_to_fill - how_many(@statuses, :elected) }
 
 // Returns how many more newcomers there's a seat for, whether or not so many stand.
 pub fn Count.vacancies(self) -> Int {
-  claim result == vacancies_left(@statuses, @seats, @sitting)
+  claim result == vacancies_left(@statuses, @terms)
 
-  @seats - @sitting.size - @newcomers(:elected).size
+  @terms.seats - @terms.sitting.size - @newcomers(:elected).size
 }
 
 pub fn Count.newcomers(self, wanted: Status) -> List<Candidate> {
-  claim result == newcomers(@statuses, wanted, @sitting)
+  claim result == newcomers(@statuses, wanted, @terms.sitting)
 
-  @with_status(wanted).filter(candidate => not @sitting.has(candidate))
+  @with_status(wanted).filter(candidate => not @terms.sitting.has(candidate))
 }
 
 pub fn Count.with_status(self, wanted: Status) -> List<Candidate> {
@@ -164,7 +151,7 @@ pub fn Count.add_round(edit self, take round: Round) {
   claim only_elects(old @statuses, @statuses)
   claim how_many(@statuses, :continuing) <= how_many(old @statuses, :continuing)
   claim if succeeds { @seats_left() == 0 or @can_eliminate() }
-  claim if @breaker.lot is not none { succeeds }
+  claim if @terms.breaker.lot is not none { succeeds }
   claim if fails NeedsLot(needs_lot) { @is_stopped_by(needs_lot) }
 
   @rounds.push(round)
@@ -212,11 +199,11 @@ spec fn Count.has_just_eliminated(self, losers: [Candidate]) -> Bool {
 
 // There are more newcomers than vacancies, and no continuing candidate has reached the quota.
 pub spec fn Count.can_eliminate(self) -> Bool {
-  is_contested(@statuses, @seats, @sitting) and @nobody_has_quota()
+  is_contested(@statuses, @terms) and @nobody_has_quota()
 }
 
 spec fn Count.must_drop_group(self) -> Bool {
-  @drop_zeros and @rounds.last() is some(round) and has_group(@statuses, @seats, @sitting, round)
+  @rounds.last() is some(round) and has_group(@statuses, @terms, round)
 }
 
 spec fn Count.nobody_has_quota(self) -> Bool {
@@ -225,9 +212,7 @@ spec fn Count.nobody_has_quota(self) -> Bool {
 
 // The next decision hangs on this tie, which only a lot can break.
 pub spec fn Count.is_stopped_by(self, needs_lot: NeedsLot) -> Bool {
-  decision_rules.is_stopped_by(
-    needs_lot, @statuses, @seats, @sitting, @drop_zeros, @breaker, @rounds,
-  )
+  decision_rules.is_stopped_by(needs_lot, @statuses, @terms, @rounds)
 }
 
 // Elects the highest first, and sitting members first among equals. In a recount, or through
@@ -240,7 +225,7 @@ fn Count.elect_with_quota(edit self) {
   claim only_elects(old @statuses, @statuses)
   claim how_many(@statuses, :continuing) <= how_many(old @statuses, :continuing)
   claim if succeeds { @vacancies() == 0 or @nobody_has_quota() }
-  claim if @breaker.lot is not none { succeeds }
+  claim if @terms.breaker.lot is not none { succeeds }
   claim if fails NeedsLot(needs_lot) { @is_stopped_by(needs_lot) }
 
   while @vacancies() > 0 and how_many(@statuses, :continuing) > 0 {
@@ -248,14 +233,14 @@ fn Count.elect_with_quota(edit self) {
 
     leaders = with_extreme(@with_status(:continuing), :most, @latest().tally.votes)
     if @latest().tally.votes[leaders[0]] < @latest().quota { return }
-    choice = if leaders.first_where(leader => @sitting.has(leader)) is some(member) {
+    choice = if leaders.first_where(leader => @terms.sitting.has(leader)) is some(member) {
       Choice { candidate: member }
     } else if leaders.size <= @vacancies() {
       Choice { candidate: leaders[0] }
     } else {
       // These leaders are all newcomers, so the vacancies are contested.
-      proof decision_rules.leaders_are_newcomers(@statuses, @latest().tally.votes, @sitting)
-      @breaker.choose(leaders, :most, @rounds)
+      proof decision_rules.leaders_are_newcomers(@statuses, @latest().tally.votes, @terms.sitting)
+      @terms.breaker.choose(leaders, :most, @rounds)
     }
 
     @decide(:elect_with_quota, choice)
@@ -272,10 +257,10 @@ fn Count.elect_to_last_seats(edit self) {
   while not @newcomers(:continuing).is_empty() {
     // Each winner takes one vacancy, so there's still one for each of the rest.
     invariant @newcomers(:continuing).size <= @vacancies()
-    decreases newcomers(@statuses, :continuing, @sitting).size
+    decreases newcomers(@statuses, :continuing, @terms.sitting).size
 
     leaders = with_extreme(@newcomers(:continuing), :most, @latest().tally.votes)
-    prove not @sitting.has(leaders[0])
+    prove not @terms.sitting.has(leaders[0])
     @decide(:elect_to_last_seats, Choice { candidate: leaders[0] })
   }
 }
@@ -289,7 +274,7 @@ fn Count.elect_sitting_members(edit self) {
   claim only_elects(old @statuses, @statuses)
   claim @seats_left() == 0
 
-  while @with_status(:continuing).first_where(each => @sitting.has(each)) is some(member) {
+  while @with_status(:continuing).first_where(each => @terms.sitting.has(each)) is some(member) {
     invariant @vacancies() == 0 or @newcomers(:continuing).is_empty()
     decreases how_many(@statuses, :continuing)
 
@@ -302,6 +287,15 @@ pub fn Count.winners_over_quota(self) -> List<Candidate> {
   require not @rounds.is_empty()
 
   claim result == over_quota(@statuses, @rounds[@rounds.size - 1])
+
+  // This spares Gregory's proof a long search for why no surplus waits at an elimination.
+  claim if result.is_empty() {
+    every candidate, status in @statuses {
+      if status == :elected {
+        votes_of(@latest().tally.votes, candidate) <= @latest().quota
+      }
+    }
+  }
 
   round = @latest()
   @with_status(:elected).filter(winner => round.tally.votes[winner] > round.quota)
@@ -318,7 +312,7 @@ pub fn Count.choose_largest_surplus(edit self, winners: [Candidate]) -> Candidat
 
   claim if fails NeedsLot(needs_lot) { @is_stopped_by(needs_lot) }
 
-  choice = @breaker.choose(winners, :most, @rounds)
+  choice = @terms.breaker.choose(winners, :most, @rounds)
   @decide(:pass_surplus, choice)
   choice.candidate
 }
@@ -330,7 +324,7 @@ pub fn Count.eliminate(edit self) -> List<Candidate> {
 
   claim terminates
   claim if (old self).must_drop_group() {
-    succeeds and result == without_votes(old @statuses, @sitting, @rounds[@rounds.size - 1])
+    succeeds and result == without_votes(old @statuses, @terms.sitting, @rounds[@rounds.size - 1])
   } else if succeeds {
     result.size == 1
   }
@@ -342,13 +336,13 @@ pub fn Count.eliminate(edit self) -> List<Candidate> {
   }
 
   claim how_many(@statuses, :elected) == how_many(old @statuses, :elected)
-  claim if @breaker.lot is not none { succeeds }
+  claim if @terms.breaker.lot is not none { succeeds }
   claim if fails NeedsLot(needs_lot) { @statuses == old @statuses and @is_stopped_by(needs_lot) }
 
   contenders = @newcomers(:continuing)
   votes = @latest().tally.votes
   zeros = contenders.filter(candidate => votes[candidate] == 0)
-  if @drop_zeros and zeros.size >= 2 and contenders.size - zeros.size >= @vacancies() {
+  if @terms.drop_zeros and zeros.size >= 2 and contenders.size - zeros.size >= @vacancies() {
     @eliminate_together(zeros)
     return zeros
   }
@@ -358,22 +352,21 @@ pub fn Count.eliminate(edit self) -> List<Candidate> {
 
 fn Count.eliminate_together(edit self, losers: [Candidate]) {
   proved require @can_eliminate(), @must_drop_group()
-  proved require losers == without_votes(@statuses, @sitting, @rounds[@rounds.size - 1])
+  proved require losers == without_votes(@statuses, @terms.sitting, @rounds[@rounds.size - 1])
 
   claim are_put_out(losers, old @statuses, @statuses)
   claim @has_just_eliminated(losers)
   claim how_many(@statuses, :continuing) == how_many(old @statuses, :continuing) - losers.size
   claim how_many(@statuses, :elected) == how_many(old @statuses, :elected)
 
-  proof decision_rules.group_is_in_order(@statuses, @sitting, @rounds[@rounds.size - 1])
+  proof decision_rules.group_is_in_order(@statuses, @terms.sitting, @rounds[@rounds.size - 1])
   for at, loser in losers {
     invariant are_put_out(losers[..at], old @statuses, @statuses)
     invariant how_many(@statuses, :continuing) == how_many(old @statuses, :continuing) - at
     invariant how_many(@statuses, :elected) == how_many(old @statuses, :elected)
 
     // The vacancies stay contested until the last of the group has gone.
-    invariant vacancies_left(@statuses, @seats, @sitting)
-      == vacancies_left(old @statuses, @seats, @sitting)
+    invariant vacancies_left(@statuses, @terms) == vacancies_left(old @statuses, @terms)
     invariant @decisions.size == (old @decisions).size + at and every done in 0..at {
       @decisions[(old @decisions).size + done] == Decision {
         round: @rounds.size - 1,
@@ -382,7 +375,7 @@ fn Count.eliminate_together(edit self, losers: [Candidate]) {
       }
     }
 
-    proof decision_rules.newcomer_is_listed(@statuses, loser, @sitting)
+    proof decision_rules.newcomer_is_listed(@statuses, loser, @terms.sitting)
     @decide(:eliminate_together, Choice { candidate: loser })
   }
 }
@@ -396,7 +389,7 @@ fn Count.eliminate_lowest(edit self) -> Candidate {
       and @statuses[result] == :eliminated
       and votes[result] < @latest().quota
       and every rival in 0..@statuses.size {
-        if @statuses[rival] == :continuing and not @sitting.has(rival) {
+        if @statuses[rival] == :continuing and not @terms.sitting.has(rival) {
           votes[result] <= votes[rival]
         }
       }
@@ -409,7 +402,7 @@ fn Count.eliminate_lowest(edit self) -> Candidate {
 
   claim if fails NeedsLot(needs_lot) { @is_stopped_by(needs_lot) }
 
-  choice = @breaker.choose(@newcomers(:continuing), :fewest, @rounds)
+  choice = @terms.breaker.choose(@newcomers(:continuing), :fewest, @rounds)
 
   // Without these steps, the claims take a long search.
   prove choice.candidate < @statuses.size and @statuses[choice.candidate] == :continuing
@@ -423,10 +416,7 @@ fn Count.decide(edit self, action: Action, choice: Choice) {
   proved require is_justified(
     Decision { round: @rounds.size - 1, action, choice },
     @statuses,
-    @seats,
-    @sitting,
-    @drop_zeros,
-    @breaker,
+    @terms,
     @rounds,
   )
 
@@ -439,21 +429,20 @@ fn Count.decide(edit self, action: Action, choice: Choice) {
 
   claim @decisions == old @decisions + [Decision { round: @rounds.size - 1, action, choice }]
   claim if action.status == :elected {
-    filled = if @sitting.has(choice.candidate) { 0 } else { 1 }
+    filled = if @terms.sitting.has(choice.candidate) { 0 } else { 1 }
     only_elects(old @statuses, @statuses)
       and how_many(@statuses, :continuing) == how_many(old @statuses, :continuing) - 1
-      and newcomers(@statuses, :continuing, @sitting).size
-        == newcomers(old @statuses, :continuing, @sitting).size - filled
-      and vacancies_left(@statuses, @seats, @sitting)
-        == vacancies_left(old @statuses, @seats, @sitting) - filled
+      and newcomers(@statuses, :continuing, @terms.sitting).size
+        == newcomers(old @statuses, :continuing, @terms.sitting).size - filled
+      and vacancies_left(@statuses, @terms) == vacancies_left(old @statuses, @terms) - filled
   }
 
   claim if action.status == :eliminated {
-    vacancies_left(@statuses, @seats, @sitting) == vacancies_left(old @statuses, @seats, @sitting)
+    vacancies_left(@statuses, @terms) == vacancies_left(old @statuses, @terms)
   }
 
   if action.status is some(status) {
-    proof decision_rules.one_changes(@statuses, choice.candidate, status, @sitting)
+    proof decision_rules.one_changes(@statuses, choice.candidate, status, @terms.sitting)
     @statuses[choice.candidate] = status
   }
 

@@ -11,7 +11,8 @@ fn count_of(
 ) -> Count {
   statuses = votes.map(_ => Status.continuing)
   breaker = TieBreaker { rule: :backward, lot }
-  var count = Count.new(100, seats, statuses, breaker, Set.of(sitting), drop_zeros)
+  terms = Terms { seats, sitting: Set.of(sitting), drop_zeros, breaker }
+  var count = Count.new(100, statuses, terms)
   count.add_round(Round { tally: Tally { votes, lost: 100 - votes.sum() }, quota: 30 })
   count
 }

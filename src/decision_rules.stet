@@ -2,11 +2,11 @@
 // gives it. These rules are only for claims, and never run.
 part proofs/decision_rules
 
-import ./count { Decision, Status }
+import ./count { Decision, Status, Terms }
 import ./marks { Candidate }
 import ./round { Round, votes_of }
 import ./tie_rules { is_explained, is_extreme, needs_a_lot, sharing_extreme }
-import ./ties { NeedsLot, TieBreaker }
+import ./ties { NeedsLot }
 
 // Replays the decisions, as the sheet does.
 pub spec fn statuses_after(first: [Status], decisions: [Decision]) -> [Status] {
@@ -79,13 +79,13 @@ pub spec fn newcomers(statuses: [Status], wanted: Status, sitting: Set<Candidate
   listed(statuses, wanted).filter(candidate => not sitting.has(candidate))
 }
 
-pub spec fn vacancies_left(statuses: [Status], seats: Int, sitting: Set<Candidate>) -> Int {
-  seats - sitting.size - newcomers(statuses, :elected, sitting).size
+pub spec fn vacancies_left(statuses: [Status], terms: Terms) -> Int {
+  terms.seats - terms.sitting.size - newcomers(statuses, :elected, terms.sitting).size
 }
 
 // There's a vacancy, and more newcomers than vacancies.
-pub spec fn is_contested(statuses: [Status], seats: Int, sitting: Set<Candidate>) -> Bool {
-  0 < vacancies_left(statuses, seats, sitting) < newcomers(statuses, :continuing, sitting).size
+pub spec fn is_contested(statuses: [Status], terms: Terms) -> Bool {
+  0 < vacancies_left(statuses, terms) < newcomers(statuses, :continuing, terms.sitting).size
 }
 
 pub spec fn over_quota(statuses: [Status], round: Round) -> [Candidate] {
@@ -106,25 +106,18 @@ pub spec fn without_votes(
   newcomers(statuses, :continuing, sitting).filter(each => votes_of(round.tally.votes, each) == 0)
 }
 
-// Several newcomers have no votes, and the vacancies can be filled without them.
-pub spec fn has_group(
-  statuses: [Status],
-  seats: Int,
-  sitting: Set<Candidate>,
-  round: Round,
-) -> Bool {
-  spare = newcomers(statuses, :continuing, sitting).size - vacancies_left(statuses, seats, sitting)
-  2 <= without_votes(statuses, sitting, round).size <= spare
+// Groups were asked for, several newcomers have no votes, and the vacancies can be filled without
+// them.
+pub spec fn has_group(statuses: [Status], terms: Terms, round: Round) -> Bool {
+  spare = newcomers(statuses, :continuing, terms.sitting).size - vacancies_left(statuses, terms)
+  terms.drop_zeros and 2 <= without_votes(statuses, terms.sitting, round).size <= spare
 }
 
 // The statuses are those just before the decision, and the last of the rounds is its own.
 pub spec fn is_justified(
   decision: Decision,
   statuses: [Status],
-  seats: Int,
-  sitting: Set<Candidate>,
-  drop_zeros: Bool,
-  breaker: TieBreaker,
+  terms: Terms,
   rounds: [Round],
 ) -> Bool {
   opaque
@@ -132,37 +125,38 @@ pub spec fn is_justified(
   round = rounds.last() else return false
   choice = decision.choice
   continuing = listed(statuses, :continuing)
-  contenders = newcomers(statuses, :continuing, sitting)
-  vacancies = vacancies_left(statuses, seats, sitting)
+  contenders = newcomers(statuses, :continuing, terms.sitting)
+  vacancies = vacancies_left(statuses, terms)
   leaders = sharing_extreme(continuing, :most, round.tally.votes)
   match decision.action {
     :elect_with_quota => vacancies > 0
       and leaders.has(choice.candidate)
       and votes_of(round.tally.votes, choice.candidate) >= round.quota
-      and (sitting.has(choice.candidate) or every leader in leaders { not sitting.has(leader) })
-      and if sitting.has(choice.candidate) or leaders.size <= vacancies {
+      and (terms.sitting.has(choice.candidate)
+        or every leader in leaders { not terms.sitting.has(leader) })
+      and if terms.sitting.has(choice.candidate) or leaders.size <= vacancies {
         choice.tie is none
       } else {
-        is_explained(choice, breaker, leaders, :most, rounds)
+        is_explained(choice, terms.breaker, leaders, :most, rounds)
       }
     :elect_to_last_seats =>
       contenders.has(choice.candidate) and contenders.size <= vacancies and choice.tie is none
     :keep_seat => continuing.has(choice.candidate)
-      and sitting.has(choice.candidate)
+      and terms.sitting.has(choice.candidate)
       and (vacancies == 0 or contenders.is_empty())
       and choice.tie is none
-    :pass_surplus => is_contested(statuses, seats, sitting)
+    :pass_surplus => is_contested(statuses, terms)
       and nobody_has_quota(statuses, round)
-      and is_explained(choice, breaker, over_quota(statuses, round), :most, rounds)
+      and is_explained(choice, terms.breaker, over_quota(statuses, round), :most, rounds)
     :eliminate => contenders.has(choice.candidate)
-      and is_contested(statuses, seats, sitting)
+      and is_contested(statuses, terms)
       and nobody_has_quota(statuses, round)
-      and not (drop_zeros and has_group(statuses, seats, sitting, round))
-      and is_explained(choice, breaker, contenders, :fewest, rounds)
-    :eliminate_together => drop_zeros
+      and not has_group(statuses, terms, round)
+      and is_explained(choice, terms.breaker, contenders, :fewest, rounds)
+    :eliminate_together => terms.drop_zeros
       and contenders.has(choice.candidate)
       and votes_of(round.tally.votes, choice.candidate) == 0
-      and is_contested(statuses, seats, sitting)
+      and is_contested(statuses, terms)
       and nobody_has_quota(statuses, round)
       and choice.tie is none
   }
@@ -172,10 +166,7 @@ pub spec fn is_justified(
 pub spec fn is_stopped_by(
   needs_lot: NeedsLot,
   statuses: [Status],
-  seats: Int,
-  sitting: Set<Candidate>,
-  drop_zeros: Bool,
-  breaker: TieBreaker,
+  terms: Terms,
   rounds: [Round],
 ) -> Bool {
   opaque
@@ -184,16 +175,16 @@ pub spec fn is_stopped_by(
   leaders = sharing_extreme(listed(statuses, :continuing), :most, round.tally.votes)
   is_tie_among = if not nobody_has_quota(statuses, round) {
     needs_lot.extreme == :most
-      and (every leader in leaders { not sitting.has(leader) })
-      and leaders.size > vacancies_left(statuses, seats, sitting)
-      and needs_a_lot(needs_lot.tie, breaker, leaders, :most, rounds)
+      and (every leader in leaders { not terms.sitting.has(leader) })
+      and leaders.size > vacancies_left(statuses, terms)
+      and needs_a_lot(needs_lot.tie, terms.breaker, leaders, :most, rounds)
   } else if needs_lot.extreme == :most {
-    needs_a_lot(needs_lot.tie, breaker, over_quota(statuses, round), :most, rounds)
+    needs_a_lot(needs_lot.tie, terms.breaker, over_quota(statuses, round), :most, rounds)
   } else {
-    contenders = newcomers(statuses, :continuing, sitting)
-    not (drop_zeros and has_group(statuses, seats, sitting, round))
-      and needs_a_lot(needs_lot.tie, breaker, contenders, :fewest, rounds)
+    contenders = newcomers(statuses, :continuing, terms.sitting)
+    not has_group(statuses, terms, round)
+      and needs_a_lot(needs_lot.tie, terms.breaker, contenders, :fewest, rounds)
   }
 
-  is_contested(statuses, seats, sitting) and is_tie_among
+  is_contested(statuses, terms) and is_tie_among
 }

@@ -20,12 +20,15 @@ pub fn run(edit count: Count, ballots: Ballots, precision: Precision) {
 
   claim terminates
   claim if succeeds { count.seats_left() == 0 }
-  claim if count.breaker.lot is not none { succeeds }
+  claim if count.terms.breaker.lot is not none { succeeds }
   claim if fails NeedsLot(needs_lot) { count.is_stopped_by(needs_lot) }
-  claim every round in count.rounds { is_quota(round.quota, ballots.total, count.seats, precision) }
+  claim every round in count.rounds {
+    is_quota(round.quota, ballots.total, count.terms.seats, precision)
+  }
+
   claim are_all_counted(ballots.bundles, count.rounds, precision)
 
-  quota = quota_for(ballots.total, count.seats, precision)
+  quota = quota_for(ballots.total, count.terms.seats, precision)
   var piles = Piles.new(ballots, count.statuses, precision.one_vote())
   first = piles.round(quota, :first_preferences, count.statuses)
   proof round_is_counted(piles, ballots.bundles, count.rounds, first, precision)
@@ -192,7 +195,7 @@ fn Piles.make_next_move(
     and round.quota == quota
     and @are_counted_in(round.tally)
 
-  claim if count.breaker.lot is not none { succeeds }
+  claim if count.terms.breaker.lot is not none { succeeds }
   claim if fails NeedsLot(needs_lot) { count.is_stopped_by(needs_lot) }
   claim if succeeds { count.calls_for(result) }
   claim @total() == old @total()

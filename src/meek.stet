@@ -21,12 +21,15 @@ pub fn run(edit count: Count, ballots: Ballots, precision: Precision) {
 
   claim terminates
   claim if succeeds { count.seats_left() == 0 }
-  claim if count.breaker.lot is not none { succeeds }
+  claim if count.terms.breaker.lot is not none { succeeds }
   claim if fails NeedsLot(needs_lot) { count.is_stopped_by(needs_lot) }
   claim every round in count.rounds { round.tally.lost == 0 }
-  claim every round in count.rounds { is_quota(round.quota, round.tally.votes.sum(), count.seats) }
+  claim every round in count.rounds {
+    is_quota(round.quota, round.tally.votes.sum(), count.terms.seats)
+  }
+
   claim every round in count.rounds { is_counted(ballots.bundles, round, precision) }
-  claim are_all_adjusted(ballots.bundles, count.rounds, count.seats, precision)
+  claim are_all_adjusted(ballots.bundles, count.rounds, count.terms.seats, precision)
 
   var keep = List.filled(count.statuses.size, precision.one_vote())
   first = settle(edit keep, count, ballots, precision, [])
@@ -36,7 +39,7 @@ pub fn run(edit count: Count, ballots: Ballots, precision: Precision) {
   count.add_round(Round { ..first, transfer: :first_preferences })
   while count.seats_left() > 0 {
     invariant only_winners_pass_on(keep, count.statuses, precision.one_vote())
-    invariant are_all_adjusted(ballots.bundles, count.rounds, count.seats, precision)
+    invariant are_all_adjusted(ballots.bundles, count.rounds, count.terms.seats, precision)
 
     // The next round starts from the fractions that the last one recorded.
     invariant count.rounds.last() is some(round)
@@ -57,7 +60,9 @@ pub fn run(edit count: Count, ballots: Ballots, precision: Precision) {
     prove how_many(count.statuses, :continuing) + seats_left_when_settled < measure
     spec before = keep
     next = settle(edit keep, count, ballots, precision, losers)
-    proof round_is_adjusted(before, next, ballots.bundles, count.rounds, count.seats, precision)
+    proof round_is_adjusted(
+      before, next, ballots.bundles, count.rounds, count.terms.seats, precision,
+    )
     count.add_round(next)
     prove how_many(count.statuses, :continuing) + seats_left_when_settled < measure
   }
@@ -88,13 +93,13 @@ fn settle(
 
   claim only_winners_pass_on(keep, count.statuses, precision.one_vote())
   claim is_counted(ballots.bundles, result, precision)
-  claim is_adjusted_from(old keep, result, ballots.bundles, count.seats, precision)
+  claim is_adjusted_from(old keep, result, ballots.bundles, count.terms.seats, precision)
   claim fractions_in(result, precision) == carried_over(keep, count.statuses)
   claim result.tally.accounts_for(ballots.total * precision.one_vote())
   claim result.tally.lost == 0
   claim result.statuses == count.statuses
   claim result.transfer is :settling(settling) and settling.eliminated == eliminated
-  claim is_quota(result.quota, result.tally.votes.sum(), count.seats)
+  claim is_quota(result.quota, result.tally.votes.sum(), count.terms.seats)
   claim terminates
 
   paths = paths_of(ballots, count.statuses)
@@ -105,13 +110,14 @@ fn settle(
     invariant keep.all(fraction => fraction >= 0)
     invariant only_winners_pass_on(keep, count.statuses, precision.one_vote())
     invariant adjustments >= 0
-      and carried_over(keep, count.statuses)
-        == adjusted(start, adjustments, ballots.bundles, count.statuses, count.seats, precision)
+      and carried_over(keep, count.statuses) == adjusted(
+        start, adjustments, ballots.bundles, count.statuses, count.terms.seats, precision,
+      )
     decreases keep.sum()
 
     tally = distribute(paths, keep, precision)
     proof votes_are_counted(tally.votes, ballots.bundles, count.statuses, keep, precision)
-    quota = tally.votes.sum() / (count.seats + 1) + 1
+    quota = tally.votes.sum() / (count.terms.seats + 1) + 1
     if not lower_fractions(edit keep, winners, tally.votes, quota, precision) {
       fractions = winners.map(winner => (winner, keep[winner]))
       round = Round {

@@ -237,7 +237,7 @@ fn Sheet.result(self) -> Text {
   }
 
   var text = "Elected\n{indented(unicode.format_table(rows, []))}"
-  unfilled = @count.seats - @count.seats_to_fill
+  unfilled = @count.terms.seats - @count.seats_to_fill
   if unfilled > 0 {
     text += "\nToo few candidates stood to fill {unfilled.with_noun("more seat")}.\n"
   }

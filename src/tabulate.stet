@@ -1,6 +1,6 @@
 // Counts an election under the rules that the officials chose.
 import ./ballots { max_ballots }
-import ./count { Count, Status, how_many }
+import ./count { Count, Status, Terms, how_many }
 import ./decision_rules { newcomers }
 import ./election { Election }
 import ./gregory
@@ -97,23 +97,25 @@ pub fn tabulate(election: Election, rules: Rules) -> Outcome {
   }
 
   // Count's own claims are about this election and these rules.
-  claim result.count.breaker == rules.breaker
-  claim result.count.seats == election.seats
-  claim result.count.sitting == rules.sitting
-  claim result.count.drop_zeros == rules.drop_zeros
+  claim result.count.terms == Terms {
+    seats: election.seats,
+    sitting: rules.sitting,
+    drop_zeros: rules.drop_zeros,
+    breaker: rules.breaker,
+  }
+
   claim result.count.seats_to_fill == min(election.seats, standing(election))
   claim result.count.first_statuses == first_statuses(election)
 
   total = election.ballots.total * rules.precision.one_vote()
-  var count = Count.new(
-    total,
-    election.seats,
-    first_statuses(election),
-    rules.breaker,
-    rules.sitting,
-    rules.drop_zeros,
-  )
+  terms = Terms {
+    seats: election.seats,
+    sitting: rules.sitting,
+    drop_zeros: rules.drop_zeros,
+    breaker: rules.breaker,
+  }
 
+  var count = Count.new(total, first_statuses(election), terms)
   var needs_lot: NeedsLot? = none
   match rules.method {
     :gregory => gregory.run(edit count, election.ballots, rules.precision)
@@ -134,10 +136,10 @@ pub fn tabulate(election: Election, rules: Rules) -> Outcome {
   }
 
   // A seat is still empty for as long as a sitting member is waiting for it.
-  prove every member in count.sitting {
+  prove every member in count.terms.sitting {
     count.statuses[member] == :elected or count.seats_left() > 0
   } by {
-    decision_rules.member_is_no_newcomer(count.statuses, member, count.sitting)
+    decision_rules.member_is_no_newcomer(count.statuses, member, count.terms.sitting)
   }
 
   Outcome { count, needs_lot }

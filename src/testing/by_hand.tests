@@ -1,6 +1,6 @@
 // Runs counts that are small enough to check by hand.
 import ../ballots { Ballots, Bundle }
-import ../count { Count, Status }
+import ../count { Count, Status, Terms }
 import ../gregory
 import ../marks { Candidate }
 import ../meek
@@ -22,8 +22,8 @@ pub fn Counter.count(
   precision = Precision { places: 2, rounding: rounding else @method.usual_precision.rounding }
   lot: List<Candidate> = List.filled_by(@candidates, candidate => candidate)
   breaker = TieBreaker { rule: :backward, lot }
-  statuses = List.filled(@candidates, Status.continuing)
-  var count = Count.new(ballots.total * 100, seats, statuses, breaker)
+  terms = Terms { seats, sitting: Set(), drop_zeros: false, breaker }
+  var count = Count.new(ballots.total * 100, List.filled(@candidates, Status.continuing), terms)
   match @method {
     :gregory => gregory.run(edit count, ballots, precision)
     :meek => meek.run(edit count, ballots, precision)
