@@ -99,9 +99,11 @@ pub fn Count.new(total: Int, take statuses: List<Status>, take terms: Terms) -> 
   Count { total, terms, seats_to_fill, first_statuses: proof_only(statuses), statuses }
 }
 
-pub fn Count.seats_left(self) -> Int { @seats_to_fill - how_many(@statuses, :elected) }
+// Returns how many more will be elected, whether sitting members or newcomers. The count ends at 0.
+pub fn Count.winners_to_come(self) -> Int { @seats_to_fill - how_many(@statuses, :elected) }
 
-// Returns how many more newcomers there's a seat for, whether or not so many stand.
+// Returns how many more newcomers there's a seat for. Unlike `winners_to_come`, this leaves out the
+// sitting members who aren't yet elected, and includes any seats that too few stand to fill.
 pub fn Count.vacancies(self) -> Int {
   claim result == vacancies_left(@statuses, @terms)
 
@@ -150,7 +152,7 @@ pub fn Count.add_round(edit self, take round: Round) {
   claim @rounds == old @rounds + [round]
   claim only_elects(old @statuses, @statuses)
   claim how_many(@statuses, :continuing) <= how_many(old @statuses, :continuing)
-  claim if succeeds { @seats_left() == 0 or @can_eliminate() }
+  claim if succeeds { @winners_to_come() == 0 or @can_eliminate() }
   claim if @terms.breaker.lot is not none { succeeds }
   claim if fails NeedsLot(needs_lot) { @is_stopped_by(needs_lot) }
 
@@ -272,7 +274,7 @@ fn Count.elect_sitting_members(edit self) {
 
   claim terminates
   claim only_elects(old @statuses, @statuses)
-  claim @seats_left() == 0
+  claim @winners_to_come() == 0
 
   while @with_status(:continuing).first_where(each => @terms.sitting.has(each)) is some(member) {
     invariant @vacancies() == 0 or @newcomers(:continuing).is_empty()

@@ -24,7 +24,7 @@ fn Count.outline(self) -> List<(Action, Candidate)> {
 test "those who reach the quota are elected, the highest first" {
   count = count_of(3, [30, 29, 40, 1])
   expect count.outline() == [(:elect_with_quota, 2), (:elect_with_quota, 0)]
-  expect count.seats_left() == 1
+  expect count.winners_to_come() == 1
   expect count.with_status(:continuing) == [1, 3]
 }
 
@@ -44,7 +44,7 @@ test "the last candidates take the last seats without a quota" {
   count = count_of(each(3, 7), [10, 70, 20])
   expect count.outline()
     == [(:elect_with_quota, 1), (:elect_to_last_seats, 2), (:elect_to_last_seats, 0)]
-  expect count.seats_left() == 0
+  expect count.winners_to_come() == 0
 }
 
 test "the lowest continuing candidate is eliminated" {
@@ -57,6 +57,16 @@ test "a sitting member isn't eliminated, or in the tie, however few votes they h
   var count = count_of(3, [each(0, 20), 20, 25, 26], sitting: [0])
   expect count.eliminate_lowest() == 1
   expect count.decisions[0].choice.tie is none
+}
+
+test "the winners to come and the vacancies differ by waiting members, and by empty seats" {
+  (count, to_come, vacancies) = each(
+    (count_of(3, [40, 20, 10, 5]), 2, 2),
+    (count_of(3, [40, 20, 10, 5], sitting: [3]), 2, 1),
+    (count_of(6, [40, 20, 10, 5]), 0, 2),
+  )
+
+  expect count.winners_to_come() == to_come and count.vacancies() == vacancies
 }
 
 test "the last vacancy ends the count, even if others have a quota" {

@@ -19,7 +19,7 @@ pub fn run(edit count: Count, ballots: Ballots, precision: Precision) {
   proved require count.total == ballots.total * precision.one_vote(), count.rounds.is_empty()
 
   claim terminates
-  claim if succeeds { count.seats_left() == 0 }
+  claim if succeeds { count.winners_to_come() == 0 }
   claim if count.terms.breaker.lot is not none { succeeds }
   claim if fails NeedsLot(needs_lot) { count.is_stopped_by(needs_lot) }
   claim every round in count.rounds {
@@ -33,7 +33,7 @@ pub fn run(edit count: Count, ballots: Ballots, precision: Precision) {
   first = piles.round(quota, :first_preferences, count.statuses)
   proof round_is_counted(piles, ballots.bundles, count.rounds, first, precision)
   count.add_round(first)
-  while count.seats_left() > 0 {
+  while count.winners_to_come() > 0 {
     // No move changes the total, which is why every round adds up.
     invariant piles.total() == count.total
 

@@ -20,7 +20,7 @@ pub fn run(edit count: Count, ballots: Ballots, precision: Precision) {
   proved require not count.statuses.has(:elected)
 
   claim terminates
-  claim if succeeds { count.seats_left() == 0 }
+  claim if succeeds { count.winners_to_come() == 0 }
   claim if count.terms.breaker.lot is not none { succeeds }
   claim if fails NeedsLot(needs_lot) { count.is_stopped_by(needs_lot) }
   claim every round in count.rounds { round.tally.lost == 0 }
@@ -33,11 +33,11 @@ pub fn run(edit count: Count, ballots: Ballots, precision: Precision) {
 
   var keep = List.filled(count.statuses.size, precision.one_vote())
   first = settle(edit keep, count, ballots, precision, [])
-  var seats_left_when_settled = count.seats_left()
+  var to_come_when_settled = count.winners_to_come()
   prove fractions_in(Round { ..first, transfer: :first_preferences }, precision)
     == fractions_in(first, precision)
   count.add_round(Round { ..first, transfer: :first_preferences })
-  while count.seats_left() > 0 {
+  while count.winners_to_come() > 0 {
     invariant only_winners_pass_on(keep, count.statuses, precision.one_vote())
     invariant are_all_adjusted(ballots.bundles, count.rounds, count.terms.seats, precision)
 
@@ -45,26 +45,26 @@ pub fn run(edit count: Count, ballots: Ballots, precision: Precision) {
     invariant count.rounds.last() is some(round)
       and carried_over(fractions_in(round, precision), count.statuses)
         == carried_over(keep, count.statuses)
-    invariant count.seats_left() <= seats_left_when_settled
+    invariant count.winners_to_come() <= to_come_when_settled
     invariant count.rounds.last() is some(round)
-      and seats_left_when_settled == count.seats_to_fill - how_many(round.statuses, :elected)
+      and to_come_when_settled == count.seats_to_fill - how_many(round.statuses, :elected)
 
     // Each round eliminates someone, or settles the count for a new winner.
-    decreases how_many(count.statuses, :continuing) + seats_left_when_settled
+    decreases how_many(count.statuses, :continuing) + to_come_when_settled
 
     // A new winner's surplus may still save the lowest candidate, so it has to move first.
-    spec measure = how_many(count.statuses, :continuing) + seats_left_when_settled
-    has_new_winner = count.seats_left() < seats_left_when_settled
+    spec measure = how_many(count.statuses, :continuing) + to_come_when_settled
+    has_new_winner = count.winners_to_come() < to_come_when_settled
     losers: List<Candidate> = if has_new_winner { [] } else { count.eliminate() }
-    seats_left_when_settled = count.seats_left()
-    prove how_many(count.statuses, :continuing) + seats_left_when_settled < measure
+    to_come_when_settled = count.winners_to_come()
+    prove how_many(count.statuses, :continuing) + to_come_when_settled < measure
     spec before = keep
     next = settle(edit keep, count, ballots, precision, losers)
     proof round_is_adjusted(
       before, next, ballots.bundles, count.rounds, count.terms.seats, precision,
     )
     count.add_round(next)
-    prove how_many(count.statuses, :continuing) + seats_left_when_settled < measure
+    prove how_many(count.statuses, :continuing) + to_come_when_settled < measure
   }
 }
 

@@ -137,7 +137,7 @@ pub fn tabulate(election: Election, rules: Rules) -> Outcome {
 
   // A seat is still empty for as long as a sitting member is waiting for it.
   prove every member in count.terms.sitting {
-    count.statuses[member] == :elected or count.seats_left() > 0
+    count.statuses[member] == :elected or count.winners_to_come() > 0
   } by {
     decision_rules.member_is_no_newcomer(count.statuses, member, count.terms.sitting)
   }
