@@ -10,14 +10,14 @@ import ./ties { Choice, NeedsLot, TieBreaker, with_extreme }
 
 pub type Status = continuing | elected | eliminated | withdrawn
 
-// What can be decided about a candidate, the status that it gives them, and how the sheet says it.
-pub table Action      | status: Status? | description: Str {
-  elect_with_quota    | :elected        | "has reached the quota, and is elected"
-  elect_to_last_seats | :elected        | "is elected, since there's a seat for everyone who's left"
-  keep_seat           | :elected        | "is a sitting member, and keeps the seat"
-  pass_surplus        | none            | "has the largest surplus, which moves on next"
-  eliminate           | :eliminated     | "has the fewest votes, and is eliminated"
-  eliminate_together  | :eliminated     | "have no votes, and are eliminated together"
+// What can be decided about a candidate, and the status that it gives them.
+pub table Action      | status: Status? {
+  elect_with_quota    | :elected
+  elect_to_last_seats | :elected
+  keep_seat           | :elected
+  pass_surplus        | none
+  eliminate           | :eliminated
+  eliminate_together  | :eliminated
 }
 
 // The round is the one whose figures led to the decision. A group has one for each of its members.

@@ -176,35 +176,40 @@ fn Sheet.row(self, label: Str, before: Int, now: Int) -> List<Text> {
   [label, change, @amount(now)]
 }
 
-// Gives a line for each of a round's decisions, except that a group shares one.
 fn Sheet.decisions(self, decisions: [Decision]) -> Text {
   var text = ""
   for alike in decisions.chunks_by(decision => decision.action) {
-    action = alike[0].action
-    if action == :eliminate_together {
-      text += "{@names(alike.map(each => each.choice.candidate))} {action.description}.\n"
-    } else {
-      for decision in alike { text += @decision(decision) }
+    text += match alike[0].action {
+      :elect_with_quota => @line_for_each(alike, "has reached the quota, and is elected")
+      :elect_to_last_seats =>
+        @line_for_each(alike, "is elected, since there's a seat for everyone who's left")
+      :keep_seat => @line_for_each(alike, "is a sitting member, and keeps the seat")
+      :pass_surplus => @line_for_each(alike, "has the largest surplus, which moves on next")
+      :eliminate if @is_recount() =>
+        @line_for_each(alike, "has the fewest votes of the newcomers, and is eliminated")
+      :eliminate => @line_for_each(alike, "has the fewest votes, and is eliminated")
+      :eliminate_together => @line_for_all(alike, "have no votes, and are eliminated together")
     }
   }
 
   text
 }
 
-fn Sheet.decision(self, decision: Decision) -> Text {
-  name = @name(decision.choice.candidate)
-  var text = ""
-  if decision.choice.tie is some(tie) {
-    extreme: Extreme = if decision.action == :eliminate { :fewest } else { :most }
-    text += @tie(tie, extreme, decision.round)
-    if tie.left().size > 1 { text += "  By lot among {@names(tie.left())}: {name}.\n" }
-  }
+fn Sheet.line_for_each(self, decisions: [Decision], words: Str) -> Text {
+  decisions.map(each => "{@tie_behind(each)}{@name(each.choice.candidate)} {words}.\n").join("")
+}
 
-  if decision.action == :eliminate and @is_recount() {
-    return text + "{name} has the fewest votes of the newcomers, and is eliminated.\n"
-  }
+fn Sheet.line_for_all(self, decisions: [Decision], words: Str) -> Text {
+  "{@names(decisions.map(each => each.choice.candidate))} {words}.\n"
+}
 
-  text + "{name} {decision.action.description}.\n"
+// Says how the decision's tie was broken, if it had one.
+fn Sheet.tie_behind(self, decision: Decision) -> Text {
+  tie = decision.choice.tie else return ""
+  extreme: Extreme = if decision.action == :eliminate { :fewest } else { :most }
+  text = @tie(tie, extreme, decision.round)
+  if tie.left().size <= 1 { return text }
+  text + "  By lot among {@names(tie.left())}: {@name(decision.choice.candidate)}.\n"
 }
 
 // Says who was tied, and what each earlier round that told them apart showed.
