@@ -6,38 +6,14 @@ import ./marks { Candidate, Flaw }
 import ./printable { without_invisible }
 import ./round { Settling, Surplus, Tally }
 import ./tabulate { Outcome, Rules, first_statuses }
-import ./ties { Extreme, Tie }
+import ./ties { Extreme, NeedsLot, Tie }
 
 pub fn write(election: Election, rules: Rules, outcome: Outcome) -> Text {
   sheet = Sheet { election, rules, count: outcome.count }
   var blocks: List<Text> = ["{election.title}\n", sheet.rules_table(), sheet.papers_table()]
-  var statuses = first_statuses(election)
-  for round in 0..outcome.count.rounds.size {
-    decisions = outcome.count.decisions.filter(decision => decision.round == round)
-    for decision in decisions {
-      if decision.action.status is some(status) { statuses[decision.choice.candidate] = status }
-    }
-
-    blocks.push(sheet.round_heading(round))
-    blocks.push(indented(sheet.round_table(round, statuses)))
-    if not decisions.is_empty() { blocks.push(indented(sheet.decisions(decisions))) }
-  }
-
-  if outcome.needs_lot is some(needs_lot) {
-    tie = sheet.tie(needs_lot.tie, needs_lot.extreme, outcome.count.rounds.size - 1)
-    blocks.push(indented(tie))
-    blocks.push("NO RESULT: only a lot can separate {sheet.names(needs_lot.tie.left())}.\n")
-  } else {
-    blocks.push(sheet.result())
-  }
-
-  if rules.places_needed(election.ballots.total, outcome.count.rounds) is some(places) {
-    blocks.push(
-      "WARNING: rounding may have changed the result. A {rules.method.title} count of "
-        + "{election.ballots.total} valid ballots needs --places {places} or more.\n"
-    )
-  }
-
+  blocks.append(sheet.rounds())
+  blocks.push(if outcome.needs_lot is some(tie) { sheet.no_result(tie) } else { sheet.result() })
+  if sheet.warning() is some(warning) { blocks.push(warning) }
   blocks.join("\n")
 }
 
@@ -108,6 +84,26 @@ fn Sheet.papers_table(self) -> Text {
   }
 
   unicode.format_table(rows, [:left, :right])
+}
+
+// Returns the blocks of every round. A table shows the statuses after its own round's decisions.
+fn Sheet.rounds(self) -> List<Text> {
+  var blocks = List<Text>(), statuses = first_statuses(@election)
+  for round in 0..@count.rounds.size {
+    decisions = @count.decisions.filter(decision => decision.round == round)
+    replay(decisions, edit statuses)
+    blocks.push(@round_heading(round))
+    blocks.push(indented(@round_table(round, statuses)))
+    if not decisions.is_empty() { blocks.push(indented(@decisions(decisions))) }
+  }
+
+  blocks
+}
+
+fn replay(decisions: [Decision], edit statuses: List<Status>) {
+  for decision in decisions {
+    if decision.action.status is some(status) { statuses[decision.choice.candidate] = status }
+  }
 }
 
 fn Sheet.round_heading(self, round: Size) -> Text {
@@ -248,4 +244,16 @@ fn Sheet.result(self) -> Text {
   }
 
   text
+}
+
+fn Sheet.no_result(self, needs_lot: NeedsLot) -> Text {
+  tie = @tie(needs_lot.tie, needs_lot.extreme, @count.rounds.size - 1)
+  "{indented(tie)}\nNO RESULT: only a lot can separate {@names(needs_lot.tie.left())}.\n"
+}
+
+fn Sheet.warning(self) -> Text? {
+  ballots = @election.ballots.total
+  places = try @rules.places_needed(ballots, @count.rounds)
+  "WARNING: rounding may have changed the result. A {@rules.method.title} count of "
+    + "{ballots} valid ballots needs --places {places} or more.\n"
 }
