@@ -6,15 +6,14 @@ pub type Candidate = Size
 // What a voter put at one rank. An overvote is two or more candidates at the same rank.
 pub type Mark = single(Candidate) | skipped | overvote
 
-// The ways that a paper can be mismarked, and how the count sheet reports each.
-pub table Flaw       | description: Str {
-  blank              | "Rejected: no candidate is marked"
-  overvote_first     | "Rejected: an overvote comes before any usable preference"
-  only_withdrawn     | "Rejected: only withdrawn candidates are marked"
-  overvote_later     | "Valid, but counted only as far as an overvote"
-  skipped_rank       | "Valid, with a skipped rank closed up"
-  repeated_candidate | "Valid, with a repeated candidate ignored"
-}
+// The ways that a paper can be mismarked, in the order that the count sheet reports them.
+pub type Flaw =
+  | blank
+  | overvote_first
+  | only_withdrawn
+  | overvote_later
+  | skipped_rank
+  | repeated_candidate
 
 // A rejected paper has an empty ranking, and one flaw that says why.
 pub data Reading { ranking: List<Candidate>, flaws: List<Flaw> }

@@ -5,11 +5,7 @@
 // or be thrown away. With nine, a billion votes still fit in an Int several times over.
 pub type Places = Int where 1 <= it <= 9
 
-pub table Rounding | description: Str {
-  down             | "down"
-  up               | "up"
-  nearest          | "to the nearest, with halves going up"
-}
+pub type Rounding = down | up | nearest
 
 pub data Precision { places: Places, rounding: Rounding }
 

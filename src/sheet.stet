@@ -1,12 +1,13 @@
-// Writes the count sheet.
+// Writes the count sheet, and holds its wording.
 import unicode
 import ./count { Count, Decision, Status }
 import ./election { Election }
 import ./marks { Candidate, Flaw }
+import ./precision { Rounding }
 import ./printable { without_invisible }
 import ./round { Settling, Surplus, Tally }
-import ./tabulate { Outcome, Rules, first_statuses }
-import ./ties { Extreme, NeedsLot, Tie }
+import ./tabulate { Method, Outcome, Rules, first_statuses }
+import ./ties { Extreme, NeedsLot, Tie, TieRule }
 
 pub fn write(election: Election, rules: Rules, outcome: Outcome) -> Text {
   sheet = Sheet { election, rules, count: outcome.count }
@@ -52,14 +53,14 @@ fn Sheet.amount(self, units: Int) -> Text { @rules.precision.format(units) }
 fn Sheet.rules_table(self) -> Text {
   precision = @rules.precision
   var rows: List<List<Text>> = [
-    ["Method", @rules.method.description],
+    ["Method", method_in_rules_table(@rules.method)],
     ["Seats", "{@election.seats}"],
     ["Decimal places", "{precision.places}"],
-    ["Rounding", precision.rounding.description],
+    ["Rounding", rounding_in_rules_table(precision.rounding)],
   ]
 
   if @rules.drop_zeros { rows.push(["With no votes", "eliminated together"]) }
-  rows.push(["Ties", @rules.breaker.rule.description])
+  rows.push(["Ties", ties_in_rules_table(@rules.breaker.rule)])
   if @rules.seed is some(seed) { rows.push(["Seed of the lot", "\"{seed}\""]) }
   if @rules.breaker.lot is some(lot) { rows.push(["Lot, most favored first", @names(lot)]) }
   if not @election.withdrawn.is_empty() {
@@ -73,6 +74,23 @@ fn Sheet.rules_table(self) -> Text {
   unicode.format_table(rows, [])
 }
 
+table method_in_rules_table(method: Method) -> Str {
+  :gregory => "weighted inclusive Gregory"
+  :meek    => "Meek"
+}
+
+table rounding_in_rules_table(rounding: Rounding) -> Str {
+  :down    => "down"
+  :up      => "up"
+  :nearest => "to the nearest, with halves going up"
+}
+
+table ties_in_rules_table(rule: TieRule) -> Str {
+  :backward => "by earlier rounds, the latest first, and then by lot"
+  :forward  => "by earlier rounds, the earliest first, and then by lot"
+  :lot      => "by lot"
+}
+
 fn Sheet.papers_table(self) -> Text {
   var rows: List<List<Text>> = [
     ["Ballots cast", "{@election.papers}"],
@@ -80,10 +98,19 @@ fn Sheet.papers_table(self) -> Text {
   ]
 
   for at, papers in @election.flaws {
-    if papers > 0 { rows.push([Flaw.all[at].description, "{papers}"]) }
+    if papers > 0 { rows.push([flaw_in_papers_table(Flaw.all[at]), "{papers}"]) }
   }
 
   unicode.format_table(rows, [:left, :right])
+}
+
+table flaw_in_papers_table(flaw: Flaw) -> Str {
+  :blank              => "Rejected: no candidate is marked"
+  :overvote_first     => "Rejected: an overvote comes before any usable preference"
+  :only_withdrawn     => "Rejected: only withdrawn candidates are marked"
+  :overvote_later     => "Valid, but counted only as far as an overvote"
+  :skipped_rank       => "Valid, with a skipped rank closed up"
+  :repeated_candidate => "Valid, with a repeated candidate ignored"
 }
 
 // Returns the blocks of every round. A table shows the statuses after its own round's decisions.
@@ -254,6 +281,11 @@ fn Sheet.no_result(self, needs_lot: NeedsLot) -> Text {
 fn Sheet.warning(self) -> Text? {
   ballots = @election.ballots.total
   places = try @rules.places_needed(ballots, @count.rounds)
-  "WARNING: rounding may have changed the result. A {@rules.method.title} count of "
+  "WARNING: rounding may have changed the result. A {method_in_warning(@rules.method)} count of "
     + "{ballots} valid ballots needs --places {places} or more.\n"
+}
+
+table method_in_warning(method: Method) -> Str {
+  :gregory => "Gregory"
+  :meek    => "Meek"
 }

@@ -1,6 +1,6 @@
 import ./blt
-import ./precision { Precision, Rounding }
-import ./tabulate { Method, tabulate }
+import ./precision { Precision }
+import ./tabulate { tabulate }
 import ./testing/samples { sample }
 import ./ties { TieBreaker }
 

@@ -13,9 +13,9 @@ import ./round { Round }
 import ./ties { NeedsLot, TieBreaker }
 import ./vote_rules { is_fair_to_voters }
 
-pub table Method | title: Str | description: Str             | usual_precision: Precision {
-  gregory        | "Gregory"  | "weighted inclusive Gregory" | Precision { places: 5, rounding: :down }
-  meek           | "Meek"     | "Meek"                       | Precision { places: 9, rounding: :up }
+pub table Method | usual_precision: Precision {
+  gregory        | Precision { places: 5, rounding: :down }
+  meek           | Precision { places: 9, rounding: :up }
 }
 
 pub data Rules {

@@ -3,11 +3,7 @@ import ./marks { Candidate }
 import ./round { Round }
 import ./tie_rules { are_level, is_at_least_as, sharing_extreme }
 
-pub table TieRule | description: Str {
-  backward        | "by earlier rounds, the latest first, and then by lot"
-  forward         | "by earlier rounds, the earliest first, and then by lot"
-  lot             | "by lot"
-}
+pub type TieRule = backward | forward | lot
 
 // The lot lists every candidate who's standing, from the most favored to the least.
 pub data TieBreaker { rule: TieRule, lot: List<Candidate>? }
