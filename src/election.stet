@@ -3,7 +3,7 @@ import ./marks { Candidate }
 
 pub type Seats = Size where it >= 1
 
-// All that a ballot file says.
+// What's to be counted: a ballot file, read as if it had also withdrawn those in --withdraw.
 pub data Election {
   title: Text,
   seats: Seats,

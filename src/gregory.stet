@@ -6,7 +6,7 @@ import ./ballots { Ballots, Bundle }
 import ./count { Count, Status, how_many }
 import ./decision_rules { only_elects }
 import ./gregory_rules {
-  Place, are_all_counted, has_passed_surplus, is_counted, is_due, moved, place_after, worth_with,
+  Place, are_all_counted, has_passed_surplus, is_due, is_quota, moved, place_after, worth_with,
 }
 import ./marks { Candidate }
 import ./precision { Precision }
@@ -70,15 +70,6 @@ fn quota_for(valid_ballots: Size, seats: Size, precision: Precision) -> Int {
   claim result >= 1 and is_quota(result, valid_ballots, seats, precision)
 
   (valid_ballots / (seats + 1) + 1) * precision.one_vote()
-}
-
-// The quota is the fewest whole votes that can't be held by more candidates than there are seats.
-pub spec fn is_quota(quota: Int, valid_ballots: Int, seats: Size, precision: Precision) -> Bool {
-  opaque
-
-  one_vote = precision.one_vote()
-  votes = quota / one_vote
-  quota == votes * one_vote and (votes - 1) * (seats + 1) <= valid_ballots < votes * (seats + 1)
 }
 
 // Ballots that have the same ranking always move together. They have no holder once they're

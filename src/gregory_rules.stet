@@ -8,8 +8,15 @@ import ./decision_rules { eliminates_only, only_elects }
 import ./marks { Candidate }
 import ./precision { Precision }
 import ./round { Round, Transfer, votes_of }
-import ./vote_rules {
-  favorite, first_continuing, is_fair_part, is_fair_to_voters, is_fair_worth, status_of,
+import ./vote_rules { favorite, first_continuing, is_fair_to_voters, is_fair_worth, status_of }
+
+// The quota is the fewest whole votes that can't be held by more candidates than there are seats.
+pub spec fn is_quota(quota: Int, valid_ballots: Int, seats: Size, precision: Precision) -> Bool {
+  opaque
+
+  one_vote = precision.one_vote()
+  votes = quota / one_vote
+  quota == votes * one_vote and (votes - 1) * (seats + 1) <= valid_ballots < votes * (seats + 1)
 }
 
 // Who holds a ballot, if it isn't exhausted, and what it's worth.

@@ -6,8 +6,8 @@ import ./ballots { Ballots, Bundle }
 import ./count { Count, Status, how_many }
 import ./marks { Candidate }
 import ./meek_rules {
-  adjusted, are_all_adjusted, carried_over, fractions_in, is_adjusted_from, is_counted, votes_with,
-  part_for, worth_with,
+  adjusted, are_all_adjusted, carried_over, fractions_in, is_adjusted_from, is_counted, is_quota,
+  part_for, votes_with, worth_with,
 }
 import ./precision { Precision }
 import ./round { Round, Settling, Tally, votes_of }
@@ -66,11 +66,6 @@ pub fn run(edit count: Count, ballots: Ballots, precision: Precision) {
     count.add_round(next)
     prove how_many(count.statuses, :continuing) + to_come_when_settled < measure
   }
-}
-
-// The quota is the least amount that can't be held by more candidates than there are seats.
-pub spec fn is_quota(quota: Int, held: Int, seats: Size) -> Bool {
-  (quota - 1) * (seats + 1) <= held < quota * (seats + 1)
 }
 
 spec fn only_winners_pass_on(keep: [Int], statuses: [Status], one_vote: Int) -> Bool {

@@ -6,9 +6,12 @@ import ./ballots { Bundle }
 import ./count { Status }
 import ./marks { Candidate }
 import ./precision { Precision }
-import ./round { Round, Tally, votes_of }
-import ./vote_rules {
-  favorite, first_continuing, is_fair_part, is_fair_to_voters, is_fair_worth, status_of,
+import ./round { Round, votes_of }
+import ./vote_rules { favorite, is_fair_part, is_fair_to_voters, is_fair_worth, status_of }
+
+// The quota is the least amount that can't be held by more candidates than there are seats.
+pub spec fn is_quota(quota: Int, held: Int, seats: Size) -> Bool {
+  (quota - 1) * (seats + 1) <= held < quota * (seats + 1)
 }
 
 // Returns the fraction that each candidate keeps. A winner's is the one that the round records.

@@ -73,8 +73,8 @@ pub fn tabulate(election: Election, rules: Rules) -> Outcome {
   claim every round in result.count.rounds {
     match rules.method {
       :gregory =>
-        gregory.is_quota(round.quota, election.ballots.total, election.seats, rules.precision)
-      :meek => meek.is_quota(round.quota, round.tally.votes.sum(), election.seats)
+        gregory_rules.is_quota(round.quota, election.ballots.total, election.seats, rules.precision)
+      :meek => meek_rules.is_quota(round.quota, round.tally.votes.sum(), election.seats)
     }
   }
 
