@@ -78,14 +78,6 @@ pub proof fn same_ballots_are_equal(a: Ballots, b: Ballots) {
   merged_one_way(a.bundles, b.bundles)
 }
 
-pub proof fn order_is_forgotten(a: [Bundle], b: [Bundle]) {
-  require is_permutation(a, b), a.sum(bundle => bundle.size) <= max_ballots
-
-  claim Ballots.of(a) == Ballots.of(b)
-
-  same_ballots_are_equal(Ballots.of(a), Ballots.of(b))
-}
-
 test "ballots with the same ranking end up in one bundle" {
   ballots = Ballots.of([
     Bundle { ranking: [1, 0], size: 2 },

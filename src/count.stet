@@ -117,16 +117,16 @@ pub fn Count.newcomers(self, wanted: Status) -> List<Candidate> {
 }
 
 pub fn Count.with_status(self, wanted: Status) -> List<Candidate> {
-  claim result.size == how_many(@statuses, wanted)
-  claim every candidate in result {
-    candidate < @statuses.size and @statuses[candidate] == wanted
-  }
+  claim result == listed(@statuses, wanted)
 
+  // This follows from the first claim, but `elect_sitting_members` isn't proved without it.
+  claim result.size == how_many(@statuses, wanted)
+
+  // So does this, which `elect_with_quota`, `eliminate_lowest` and `meek.settle` need.
   claim every candidate in 0..@statuses.size {
     if @statuses[candidate] == wanted { result.has(candidate) }
   }
 
-  claim result == listed(@statuses, wanted)
   claim every at in 0..result.size { not result[..at].has(result[at]) }
 
   var found = List<Candidate>()

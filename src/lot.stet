@@ -14,10 +14,6 @@ pub spec fn is_complete(lot: [Candidate], candidates: Size, withdrawn: Set<Candi
 // Reads a lot that was drawn by hand, as in "3,1,2". Someone who withdrew after the draw may be
 // listed, and is left out.
 pub fn parse(text: Str, candidates: Size, withdrawn: Set<Candidate>) -> List<Candidate> {
-  claim if succeeds {
-    every candidate in 0..candidates { result.has(candidate) == not withdrawn.has(candidate) }
-  }
-
   claim if succeeds { is_complete(result, candidates, withdrawn) }
 
   lot = candidate_list.parse(text, candidates)

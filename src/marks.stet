@@ -19,10 +19,6 @@ pub type Flaw =
 pub data Reading { ranking: List<Candidate>, flaws: List<Flaw> }
 
 pub fn read_marks(marks: [Mark], withdrawn: Set<Candidate>) -> Reading {
-  claim every candidate in result.ranking {
-    marks.has(:single(candidate)) and not withdrawn.has(candidate)
-  }
-
   claim every candidate in result.ranking { result.ranking.count(each => each == candidate) == 1 }
 
   // No preference before an overvote is dropped, none after it counts, and they keep their order.

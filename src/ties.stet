@@ -30,12 +30,6 @@ pub fn Tie.left(self) -> [Candidate] {
 pub fn with_extreme(among: [Candidate], extreme: Extreme, votes: [Int]) -> List<Candidate> {
   require not among.is_empty()
 
-  claim not result.is_empty()
-  claim every candidate in result { among.has(candidate) }
-  claim every candidate in result {
-    every rival in among { is_at_least_as(extreme, votes[candidate], votes[rival]) }
-  }
-
   claim result == sharing_extreme(among, extreme, votes)
 
   found = match extreme {
