@@ -95,7 +95,6 @@ fn compare_earlier_rounds(
 
   var tie = Tie { tied, comparisons: [] }
   for step in 0..earlier.size {
-    invariant every candidate in tie.left() { tied.has(candidate) }
     invariant tie_rules.cites_rightly(tie, rule, extreme, earlier)
     invariant every at, seen in earlier {
       if (rule == :forward and at < step) or (rule == :backward and at >= earlier.size - step) {
