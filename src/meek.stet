@@ -34,6 +34,9 @@ pub fn run(edit count: Count, ballots: Ballots, precision: Precision) {
   var keep = List.filled(count.statuses.size, precision.one_vote())
   first = settle(edit keep, count, ballots, precision, [])
   var to_come_when_settled = count.winners_to_come()
+
+  // `settle`'s claims are about its own round. They hold of the relabeled one too, since there's no
+  // winner yet whose fraction the label could lose.
   prove fractions_in(Round { ..first, transfer: :first_preferences }, precision)
     == fractions_in(first, precision)
   count.add_round(Round { ..first, transfer: :first_preferences })
@@ -52,11 +55,14 @@ pub fn run(edit count: Count, ballots: Ballots, precision: Precision) {
     // Each round eliminates someone, or settles the count for a new winner.
     decreases how_many(count.statuses, :continuing) + to_come_when_settled
 
-    // A new winner's surplus may still save the lowest candidate, so it has to move first.
     spec measure = how_many(count.statuses, :continuing) + to_come_when_settled
+
+    // A new winner's surplus may still save the lowest candidate, so it has to move first.
     has_new_winner = count.winners_to_come() < to_come_when_settled
     losers: List<Candidate> = if has_new_winner { [] } else { count.eliminate() }
     to_come_when_settled = count.winners_to_come()
+
+    // The proof of `decreases` takes two steps. Either branch above has lowered the measure.
     prove how_many(count.statuses, :continuing) + to_come_when_settled < measure
     spec before = keep
     next = settle(edit keep, count, ballots, precision, losers)
@@ -64,6 +70,8 @@ pub fn run(edit count: Count, ballots: Ballots, precision: Precision) {
       before, next, ballots.bundles, count.rounds, count.terms.seats, precision,
     )
     count.add_round(next)
+
+    // And a new round can't raise it again, since adding one only elects.
     prove how_many(count.statuses, :continuing) + to_come_when_settled < measure
   }
 }
