@@ -46,7 +46,6 @@
 - A file is refused if a comment holds another kind of line ending, or an ASCII control character
   other than a tab.
 - A line's number of ballots is a whole number, and at least 1.
-- Damage that leaves a well-formed file, such as a lost line of ballots, is counted as it stands.
 - An overvote ends a ballot even if all but one of its candidates have withdrawn or been ranked
   already. `2=2` is just a mark for candidate 2.
 - Empty ranks after a ballot's last mark or just before an overvote, marks after an overvote, and
@@ -54,12 +53,9 @@
 
 ### The count
 
-- Votes are compared exactly as they're printed, with no margin, so candidates whom only rounding
-  separates aren't tied.
 - If fewer candidates stand than there are seats, the sheet says how many seats are left.
 - If rounding lifts more candidates to the quota than there are seats, the highest are elected.
 - The count ends as soon as the seats are filled, so the last surpluses don't move.
-- A round's table shows who's elected or eliminated after that round's decisions.
 - Under Gregory, ballots that are worth nothing still move on, even from a group with no votes, so a
   later surplus can list them.
 - In a recount, sitting members who reach the quota with equal votes are elected in order of number.

@@ -1,15 +1,97 @@
 # tally
 
-Counts ranked ballots for several seats by the single transferable vote, under Gregory or Meek
-rules, and prints a count sheet that accounts for every fraction of a vote in every round.
+`tally` is a command for election officials who fill several seats by the single transferable vote.
+It reads a file of ranked ballots, counts them under Gregory or Meek rules, and prints a count sheet
+that accounts for every fraction of a vote in every round.
+
+## A first count
+
+Three candidates stand for two seats on a book club's committee. These are the ballots, which are in
+[examples/books.blt](examples/books.blt):
+
+    3 2
+    8 1 2 0
+    2 2 0
+    4 3 0
+    0
+    "Ada"
+    "Bo"
+    "Cy"
+    "Book club"
+
+The first line gives the numbers of candidates and seats. The next says that 8 voters put candidate 1
+first and candidate 2 second, and each line of ballots ends with 0. After a line with only 0 come the
+candidates' names, in order, and then the title.
+
+Build the command, and count the file:
 
     stet build -o tmp/tally
-    tmp/tally --method gregory examples/club.blt
-    tmp/tally --method meek --seed 4162 examples/club.blt
-    tmp/tally --method gregory --places 2 --rounding nearest --ties forward --lot 3,1,5,2,4 examples/club.blt
+    tmp/tally --method gregory examples/books.blt
 
-The first two counts print [club.gregory.txt](examples/club.gregory.txt) and
-[club.meek.txt](examples/club.meek.txt). Give `-` as the file to read standard input.
+It prints this sheet:
+
+    Book club
+
+    Method          weighted inclusive Gregory
+    Seats           2
+    Decimal places  5
+    Rounding        down
+    Ties            by earlier rounds, the latest first, and then by lot
+
+    Ballots cast   14
+    Valid ballots  14
+
+    Round 1: first preferences
+      Quota: 5.00000
+
+      Candidate             Change     Votes
+      Ada                            8.00000  elected
+      Bo                             2.00000
+      Cy                             4.00000
+      (no preference left)           0.00000
+      (lost to rounding)             0.00000
+      (total)                       14.00000
+
+      Ada has reached the quota, and is elected.
+      Ada has the largest surplus, which moves on next.
+
+    Round 2: the surplus of Ada moves on
+      Surplus: 3.00000 of 8.00000 votes
+      Value of 8 ballots: 1.00000 each, now 0.37500
+      Quota: 5.00000
+
+      Candidate               Change     Votes
+      Ada                   -3.00000   5.00000  elected
+      Bo                    +3.00000   5.00000  elected
+      Cy                               4.00000
+      (no preference left)             0.00000
+      (lost to rounding)               0.00000
+      (total)                         14.00000
+
+      Bo has reached the quota, and is elected.
+
+    Elected
+      Ada  in round 1
+      Bo   in round 2
+
+The sheet opens with the rules that were used and the number of ballots. Each round then gives the
+quota, which is the number of votes that wins a seat, and a table of where every vote is. The
+sentences below a table say what its figures decided, and the table marks who's elected or eliminated
+after those decisions. Its total is always the number of valid ballots.
+
+Here Ada has 8 votes and needs only 5. Her surplus of 3 is shared among her 8 ballots, so each moves
+on to its next preference at 0.375 of a vote. That brings Bo to the quota, ahead of Cy. When there's
+no surplus to move, the lowest candidate is eliminated, and their ballots move on instead.
+
+For a longer count, see [club.blt](examples/club.blt) and its sheets by
+[`--method gregory`](examples/club.gregory.txt) and by
+[`--method meek --seed 4162`](examples/club.meek.txt). Read the [known limits](#known-limits) before
+you count a real election.
+
+## Options
+
+The command takes these options and the ballot file's name. Give `-` as the name to read standard
+input.
 
 | Option | Values | Default |
 |-|-|-|
@@ -92,18 +174,17 @@ rounded, and the ballots are counted again, until no fraction changes. That's on
 never rises, so rounding can leave a winner below the quota, even with nothing. It can also leave
 them above it, with a surplus that doesn't move before the next elimination.
 
-Rounding applies to each ballot, so its effect grows with their number. With few places it can
-change who wins. With any number, it can separate candidates who'd otherwise be tied.
+### Too few places
 
-A count has too few places when 10 to the power of the places is less than the number of valid
-ballots. **Gregory's default of 5 places is too few for more than 100,000 ballots,** and can then
-elect someone else. The count goes ahead all the same, with the same exit code, but its sheet ends
-with a warning that gives the fewest places that would be enough:
+Rounding applies to each ballot, so its effect grows with their number. A count has too few places
+when 10 to the power of the places is less than the number of valid ballots. **Gregory's default of 5
+places is too few for more than 100,000 ballots,** and can then elect someone else. The count goes
+ahead all the same, with the same exit code, but its sheet ends with a warning that gives the fewest
+places that would be enough:
 
     WARNING: rounding may have changed the result. A Meek count of 1000 valid ballots needs --places 3 or more.
 
-A Gregory sheet warns only if a surplus moves in one of its rounds, since nothing else is rounded. A
-very close count can turn on rounding even without a warning.
+A Gregory sheet warns only if a surplus moves in one of its rounds, since nothing else is rounded.
 
 ### Candidates with no votes
 
@@ -183,90 +264,59 @@ withdraws. The exit code is 2 if a list is empty, repeats a number or has an unk
 member is withdrawn, or if the sitting members leave no vacancy. It's 1 if the withdrawals leave no
 valid ballot.
 
-## What's proved, and what's tested
+## Known limits
 
-The proofs are about the count itself: its rounds, its decisions and their reasons. Apart from one
-rule about names, reading the file's text and the options is only tested. So is printing the sheet,
-including its list of winners.
+- **Rounding can decide an exact tie.** Votes are compared just as they're printed. With two seats,
+  11 ballots for Ada then Bo and 5 for Cy, Gregory leaves Bo with 4.99994 votes to Cy's 5. Bo is
+  eliminated, and the sheet mentions no tie. A very close count can turn on rounding in the same
+  way, under either method, even with no warning.
+- **Meek can be slow.** A million ballots that ranked all of 40 candidates took 7 seconds for 9 seats,
+  and nearly 2 minutes for 30. Where a slate of winners passed votes to each other and had almost
+  none to spare, 100,000 ballots took 6 minutes, and just 800 took a minute with `--rounding down`.
+- **A lost line of ballots goes unnoticed.** Any damage that leaves a well-formed file is counted as
+  it stands, so check the sheet's "Ballots cast" against your own total.
+- **A recount trusts its two lists.** It doesn't know who won the first count. A member who resigned
+  but isn't in `--withdraw` can be elected again, and one who's left out of `--sitting` can lose
+  their seat, with no warning.
 
-They show that a count follows [the rules](#the-rules) with the chosen rounding. They don't show that
-it elects those whom an unrounded count would, even when there's no warning. Below, votes are the
-rounded figures, and a tie means that those are exactly equal.
+## What's proved
 
-The rules that the code is compared with are in `src/*_rules.stet`, and `tabulate` gathers the claims.
-
-**The names**
-
-- The title and every name have a character that's neither invisible nor white space. That's checked
-  as each is read. The rule for quotes, and refusing two items on a line or a repeated name, are only
-  tested.
-
-**The papers**
-
-- A ranking has every standing candidate who's marked before any overvote, once each, in the order
-  of their first marks.
-- The count gets each ranking as many times as it was cast. The same papers, in any order and
-  however they're grouped in lines, give the very same ballots, total and counts of mismarks.
-
-**The votes**
+These hold for every count and recount, with or without `--drop-zeros`. They're about the count's own
+rounded figures, before they're printed.
 
 - In every round, the candidates' votes, the votes with no preference left and the loss to rounding
-  add up exactly to the valid ballots.
-- Nobody holds less than nothing, and a candidate who's out holds nothing once their ballots have
-  moved. A ballot isn't exhausted while it ranks a continuing candidate, and never passes over one.
-  It counts in full for a continuing candidate if everyone above them on it is out.
-- Under Gregory, every round's figures are what following each ballot by [the rules](#the-rules)
-  gives. Under Meek, they come from each winner keeping their fraction of each ballot. A winner's
-  fraction changes only as the rules say, and a round ends only when no fraction would change again.
-- Each share is rounded in the chosen direction. A Gregory surplus loses or gains less than one step
-  of the last place for each ballot that moves, and never gains when rounding down. Eliminations and
-  Meek rounds lose nothing.
-- The rule for the warning picks out exactly the counts in which 10 to the power of the places is
-  less than the valid ballots and, under Gregory, a surplus moved. It gives the fewest places that
-  avoid the warning. Giving it the right ballots and rounds, and printing its answer, are only tested.
+  add up exactly to the valid ballots, and nobody holds less than nothing.
+- Every round's quota and figures are what following each ballot by [the rules](#the-rules) gives.
+  A Gregory surplus loses or gains less than one step of the last place for each ballot that moves,
+  and a Meek round loses nothing.
+- Nobody is elected or eliminated, and no surplus moves, except as the rules allow. A tie is broken
+  only by the chosen rule and then the lot, and its reason is recorded.
+- No count runs forever, or stops at a tie that its rule or its lot could break. A finished count
+  fills every seat that there's a candidate for, and no more.
+- A sitting member is never eliminated, and a finished recount elects them all.
+- A paper's ranking has each standing candidate who's marked before any overvote, once and in order.
+  The same papers give the same ballots to count, however they're ordered or grouped.
+- The rule for the warning picks out exactly the counts that [need one](#too-few-places), and gives
+  the fewest places that avoid it.
+- The title and every name have a visible character, which is checked as each is read.
 
-**The decisions**
+It isn't proved that every good file gets a sheet. The program checks some of its own steps as it
+runs, such as that no sum overflows, and a failed check ends it without one.
 
-- Every round's quota is the one that the rules give.
-- There are only three ways to win. A candidate has the quota, and no continuing candidate has more
-  votes. Or there's a seat for everyone who's left. Or a sitting member keeps their seat, once the
-  vacancies are filled or no continuing newcomer is left.
-- An eliminated candidate had the fewest votes, leaving aside any sitting members, and no continuing
-  candidate had a quota. Under Gregory, no surplus was waiting to move, and the one that moves is the
-  largest. Under Meek, the count had settled, though rounding may have left a winner some surplus.
-- Candidates are eliminated together only with `--drop-zeros`, and each of them had exactly no votes.
-  With it, an elimination takes all the newcomers who have no votes, with no tie, whenever there are
-  two or more and the seats can be filled without them. Otherwise it takes one candidate.
-- A sitting member is never eliminated, and every finished recount elects them all, with no more
-  newcomers than vacancies. All that's proved about the votes holds for a recount too.
-- A choice has a recorded reason exactly if there was a tie to break. The reason names all who were
-  tied, cites the rounds that the chosen rule calls for, and says what their figures show. The lot
-  decides only among those whom the rule leaves tied, and by its order.
-- A lot lists everyone who stands, once. A count that has one never stops at a tie, and a count
-  without one stops only at a tie that the rule can't break.
-- A finished count elects as many candidates as there are seats, or everyone who stands if that's
-  fewer.
-- No count runs forever. But no time is promised, and Meek can take minutes. A million ballots that
-  ranked all of 40 candidates took 7 seconds for 9 seats, and nearly 2 minutes for 30. Just 100,000
-  took 6 minutes, where a slate of winners passed votes to each other and had almost none to spare.
+`tabulate`, in `src/tabulate.stet`, gathers the claims about the count. They compare it with the rules
+for votes, decisions and ties in `src/*_rules.stet`.
 
-**Checked at run time.** It isn't proved that every good file gets a sheet. The program checks some
-of its own steps as it runs, such as that no sum overflows, and a failed check ends it without one.
+## What's only tested
 
-**Only tested.** That's reading the file and the options, refusing a damaged file, which mismarks a
-paper has, the order that `--lot` or `--seed` gives, and the printed text, including its ballot
-values. Generated elections have mismarks, and any lot or none. Their printed figures, reasons,
-counts of mismarks, winners and warnings are compared with a separate ballot-by-ballot model. They're
-also checked for adding up, and for being the same after a shuffle. That a group of voters wins the
-seats that its quotas earn is tested only in small elections, with 5 or more places, a vote to spare
-and no sitting members. With too few places it can fail, even at Gregory's default. A script counts
-and recounts a billion ballots. The model and the claims both follow this page, and neither has been
-compared with a published count.
+- Reading the file and the options is only tested. That includes the rules for quotes and repeated
+  names, refusing a damaged file, which mismarks a paper has, the order that `--lot` or `--seed`
+  gives, and that `--withdraw` gives what an edited file would.
+- So is all that's printed, including the ballots' values, the warning, and the winners and their
+  order. The sheets of generated elections are compared with a separate ballot-by-ballot model, and
+  a script counts and recounts a billion ballots.
+- Generated elections also show that `--drop-zeros` changes no winner, and that `--sitting` changes
+  none if those members would all have won anyway.
+- That a group of voters wins the seats that its quotas earn is tested only in small elections, with
+  5 or more places, a vote to spare and no sitting members.
 
-Three things about a recount are only tested too. `--withdraw` gives what an edited file would. Those
-who are elected without a quota are declared in the right order. And if the same count without
-`--sitting` elects all the sitting members anyway, the recount has the same winners, which is tried
-on generated elections with every choice of sitting members from the five candidates who can be ranked.
-
-It's also only tested that `--drop-zeros` changes no winner: the same count without it, given a lot
-if it needs one, elects the same candidates.
+The model and the claims both follow this page, and neither has been compared with a published count.

@@ -27,6 +27,17 @@ test "a file or standard input is counted" with scenarios {
   })
 }
 
+const readme: Str = embed "../README.md"
+
+test "README.md's first count runs as it's shown" with scenarios {
+  with_tool(() => {
+    (input, stdout) = (sample("books.blt"), sample("books.gregory.txt"))
+    expect run_command("--method gregory -", input: input) == CommandResult { stdout }
+    shown = readme.replace("\n    ", "\n")
+    expect shown.contains(input) and shown.contains(stdout)
+  })
+}
+
 test "the example's sheet under Meek rules" with scenarios {
   with_tool(() => {
     expect run_command("--method meek --seed 4162 club.blt")
