@@ -127,6 +127,7 @@ pub fn Count.with_status(self, wanted: Status) -> List<Candidate> {
     if @statuses[candidate] == wanted { result.has(candidate) }
   }
 
+  // And this, without which `meek.settle`'s proof takes five times as long.
   claim every at in 0..result.size { not result[..at].has(result[at]) }
 
   var found = List<Candidate>()
